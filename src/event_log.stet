@@ -1,0 +1,57 @@
+// The log of what turbines have sent. It keeps each ASDU exactly as it arrived, so that nothing is
+// lost even if the server can't decode it.
+import server/rules
+import server/saved_state
+import server/store
+import ./asdu { Address, Asdu }
+
+// Entries are numbered from 1, in the order that they were logged.
+pub type EntryId = Size
+
+// `peer` is the IP address that the ASDU came from.
+pub data Entry { logged_at: Moment, peer: Text, asdu: Asdu }
+
+data EntryIndexes { turbine: store.Index<Address> }
+
+EntryIndexes is store.Indexes<EntryId, Entry> {
+  fn add_keys(edit self, _id: EntryId, entry: Entry) { @turbine.add(entry.asdu.address()) }
+}
+
+pub type State {
+  entries: store.Table<EntryId, Entry, store.OnDisk, EntryIndexes> = store.Table(),
+  pub readonly last_id: EntryId = 0,
+}
+
+pub State is store.Tables
+
+pub State is saved_state.Stored {
+  fn rules(before: State, after: State, edit tx: saved_state.Tx) {
+    entries_are_fixed = after.entries.all_old_rows(before.entries, _ => false)
+    tx.guard_rule("an entry is never changed or removed", entries_are_fixed)
+  }
+}
+
+pub const database = saved_state.Database<State>.new()
+
+// Returns once the ASDUs are safely on disk. If it fails, they may or may not have been logged.
+pub fn append(peer: Str, asdus: [Asdu]) {
+  database.change(rules.no_caller(), (state, tx) => state.add(tx.now, peer, asdus))
+}
+
+fn State.add(edit self, now: Moment, peer: Str, asdus: [Asdu]) {
+  for asdu in asdus {
+    @last_id += 1
+    @entries.insert(@last_id, Entry { logged_at: now, peer, asdu })
+  }
+}
+
+// Returns the oldest entries that come after an id, from one turbine or from all of them.
+pub fn State.entries_after(
+  self,
+  after: EntryId,
+  turbine: Address?,
+  limit: Size,
+) -> List<(EntryId, Entry)> {
+  address = turbine else return @entries.all().after(after).limit(limit).to_list()
+  @entries.all_with_key(it => it.turbine, address).after(after).limit(limit).to_list()
+}

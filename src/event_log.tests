@@ -1,0 +1,18 @@
+fn from_turbine(address: u8) -> Asdu { Asdu { bytes: [1, 1, 3, 0, address, 0, 1, 0, 0, 1] } }
+
+fn ids(state: State, after: EntryId, turbine: Address?, limit: Size) -> List<EntryId> {
+  state.entries_after(after, turbine, limit).map(((id, _)) => id)
+}
+
+test "entries are listed in order, in pages, and by turbine" {
+  var state = State {}
+  state.add(Moment.epoch(), "10.0.0.1", [from_turbine(7), from_turbine(8)])
+  state.add(Moment.epoch(), "10.0.0.2", [from_turbine(7), from_turbine(7)])
+
+  expect ids(state, 0, none, 10) == [1, 2, 3, 4]
+  expect ids(state, 1, none, 2) == [2, 3]
+  expect ids(state, 4, none, 10) == []
+  expect ids(state, 0, 7, 10) == [1, 3, 4]
+  expect ids(state, 1, 7, 1) == [3]
+  expect ids(state, 0, 9, 10) == []
+}

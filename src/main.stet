@@ -1,0 +1,41 @@
+import cli
+import net
+import system
+import server/auth
+import server/config
+import server/http
+import server/saved_state
+import server/saved_state_disk
+import ./event_log { database }
+import ./operators
+
+// Receives wind turbines' events over IEC 60870-5-104, and logs them for operators.
+data Options is cli.Cli {
+  http: net.Address,  // where operators connect
+  data: cli.File?,    // the folder that holds the log (data by default)
+}
+
+fn serve_operators(address: net.Address, tokens: config.Tokens) {
+  http.serve(
+    address.host,
+    address.port,
+    http.Config { max_connections: 256 },  // This leaves file descriptors for the turbines.
+    request => auth.by_token(request.bearer(), tokens),
+    http.coded_errors,
+    router => {
+      operators.add_routes(edit router)
+      router.on_ready(port => Console.line("operators: {address.line_with_port(port)}"))
+    },
+    store: database.upkeep(),
+  )
+}
+
+fn main() {
+  system.private_file_modes()  // so that this machine's other users can't read the log
+  options = cli.read<Options>("substation")
+  tokens = config.tokens_from_env("OPERATOR_TOKENS")
+  data: Path = options.data?.path() else "data"
+  with saved_state.Store = saved_state_disk.open_in(database, data) {
+    serve_operators(options.http, tokens)
+  }
+}
