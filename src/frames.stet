@@ -9,6 +9,9 @@ const control_size = 4
 pub const sequence_count = 32_768
 pub type Sequence = Int where 0 <= it < sequence_count
 
+// In a larger window, a number could mean either none of its frames or all of them.
+pub type WindowSize = Int where 1 <= it < sequence_count
+
 // What an unnumbered frame (a U frame) asks for or confirms, and its first control byte.
 pub table Control | code: u8 {
   start           | 0x07  // STARTDT act
