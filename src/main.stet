@@ -1,18 +1,43 @@
 import cli
 import net
 import system
+import tasks
 import server/auth
 import server/config
 import server/http
+import server/listener
 import server/saved_state
 import server/saved_state_disk
 import ./event_log { database }
+import ./frames { WindowSize }
+import ./link
 import ./operators
+import ./session
 
 // Receives wind turbines' events over IEC 60870-5-104, and logs them for operators.
-data Options is cli.Cli {
-  http: net.Address,  // where operators connect
-  data: cli.File?,    // the folder that holds the log (data by default)
+data Options {
+  listen: net.Address,             // where turbines connect
+  http: net.Address,               // where operators connect
+  data: cli.File?,                 // the folder that holds the log (data by default)
+  receive_window: WindowSize = 8,  // the most data frames to receive before acknowledging them
+}
+
+Options is cli.Cli { receive_window as "-w --receive-window" }
+
+fn Options.link_settings(self) -> link.Settings {
+  link.Settings { receive_window: @receive_window }
+}
+
+fn serve_turbines(address: net.Address, settings: link.Settings) {
+  has_listened = listener.serve(
+    address.host,
+    address.port,
+    session.options,
+    port => Console.line("turbines: {address.line_with_port(port)}"),
+    connection => session.run(edit connection, settings),
+    session.send_goodbye,
+  )
+  if not has_listened { tasks.quit(1) }
 }
 
 fn serve_operators(address: net.Address, tokens: config.Tokens) {
@@ -36,6 +61,9 @@ fn main() {
   tokens = config.tokens_from_env("OPERATOR_TOKENS")
   data: Path = options.data?.path() else "data"
   with saved_state.Store = saved_state_disk.open_in(database, data) {
-    serve_operators(options.http, tokens)
+    tasks.all(
+      () => serve_turbines(options.listen, options.link_settings()),
+      () => serve_operators(options.http, tokens),
+    )
   }
 }
