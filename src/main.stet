@@ -19,13 +19,16 @@ data Options {
   listen: net.Address,             // where turbines connect
   http: net.Address,               // where operators connect
   data: cli.File?,                 // the folder that holds the log (data by default)
+  send_window: WindowSize = 12,    // the most data frames to send without an acknowledgment
   receive_window: WindowSize = 8,  // the most data frames to receive before acknowledging them
 }
 
-Options is cli.Cli { receive_window as "-w --receive-window" }
+Options is cli.Cli {
+  send_window as "-k --send-window", receive_window as "-w --receive-window"
+}
 
 fn Options.link_settings(self) -> link.Settings {
-  link.Settings { receive_window: @receive_window }
+  link.Settings { send_window: @send_window, receive_window: @receive_window }
 }
 
 fn serve_turbines(address: net.Address, settings: link.Settings) {

@@ -15,6 +15,7 @@ const start_request = "68 04 07 00 00 00"
 const start_confirmation = "68 04 0b 00 00 00"
 const test_request = "68 04 43 00 00 00"
 const test_reply = "68 04 83 00 00 00"
+const interrogate_all = "64 01 06 00 ff ff 00 00 00 14"
 
 fn with_server(flags: [Str], scenario: fn()) {
   var settings: List<Str> = ["--listen", "127.0.0.1:2404", "--http", "127.0.0.1:8090"]
@@ -51,7 +52,7 @@ fn event(turbine: u8, point: Int) -> Text {
 
 // The data frames with the numbers from `first` up to `end`. Each one's point is its number.
 fn events(turbine: u8, first: Size, end: Size) -> Text {
-  List.filled_by(end - first, i => data(first + i, 0, event(turbine, first + i))).join(" ")
+  List.filled_by(end - first, i => data(first + i, 1, event(turbine, first + i))).join(" ")
 }
 
 // Sends frames on the named link, and returns what arrives first, followed by "closed" if it
@@ -66,9 +67,11 @@ fn connect(name: Str) {
   expect send(name, "") == start_request
 }
 
+// Starts data transfer, and acknowledges the server's first data frame.
 fn open_link(name: Str) {
   connect(name)
-  expect send(name, start_confirmation) == ""
+  expect send(name, start_confirmation) == data(0, 0, interrogate_all)
+  expect send(name, acknowledgment(1)) == ""
 }
 
 // ## Logging and acknowledging
@@ -140,6 +143,8 @@ test "a bad frame closes its own link, and nothing from it on is logged" {
   (bad_frame, reason) = each(
     (events(7, 2, 3), "frame 2 arrived in place of frame 1"),
     (events(7, 0, 1), "frame 0 arrived in place of frame 1"),
+    (acknowledgment(2), "the acknowledgment 2 was out of sequence"),
+    (data(1, 0, event(7, 1)), "the acknowledgment 0 was out of sequence"),
     ("68 01", "a frame was malformed"),
     (start_request, "an unexpected start frame arrived"),
   )

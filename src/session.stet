@@ -77,6 +77,6 @@ fn log_received(edit link: Link, peer: Str) {
 }
 
 fn send_due_frames(edit connection: Connection, edit link: Link) {
-  while link.next_frame() is some(frame) { connection.send(frame.encode()) }
+  while link.next_frame(Clock.monotonic()) is some(frame) { connection.send(frame.encode()) }
   connection.flush()
 }
