@@ -5,7 +5,14 @@ import ./frames { Control, Frame, Sequence, WindowSize }
 import ./receive_window { ReceiveWindow }
 import ./send_window { SendWindow }
 
-pub data Settings { send_window: WindowSize, receive_window: WindowSize }
+// The standard calls these k, w, t1, t2 and t3.
+pub data Settings {
+  send_window: WindowSize,
+  receive_window: WindowSize,
+  reply_timeout: Duration,
+  acknowledge_within: Duration,
+  test_after: Duration,
+}
 
 // Why a link has to close.
 pub type Fault =
@@ -14,6 +21,9 @@ pub type Fault =
   | bad_acknowledgment(Sequence)
   | not_started
   | unexpected(Control)
+  | start_overdue
+  | acknowledgment_overdue
+  | test_reply_overdue
 
 pub Fault is Shown {
   fn text(self) -> LogLine {
@@ -23,16 +33,22 @@ pub Fault is Shown {
       :bad_acknowledgment(expects) => "the acknowledgment {expects} was out of sequence"
       :not_started => "a numbered frame arrived before data transfer had started"
       :unexpected(control) => "an unexpected {control.name} frame arrived"
+      :start_overdue => "the start's confirmation was overdue"
+      :acknowledgment_overdue => "an acknowledgment was overdue"
+      :test_reply_overdue => "a test reply was overdue"
     }
   }
 }
 
-pub type Phase = connected | starting | started | closing
+pub type Phase = connected | starting(since: MonotonicTime) | started | closing
 
 pub type Link {
+  pub readonly settings: Settings,
   pub readonly phase: Phase = :connected,
   pub readonly incoming: ReceiveWindow,
   pub readonly outgoing: SendWindow,
+  last_heard_at: MonotonicTime,
+  test_sent_at: MonotonicTime? = none,  // This is set until the test is answered.
   test_replies_owed: Size = 0,
 
   // The turbines to ask for their state once there's room in the send window. A link begins by
@@ -40,23 +56,28 @@ pub type Link {
   interrogations: List<Address> = [asdu.broadcast],
 }
 
-pub fn Link.new(settings: Settings) -> Link {
+pub fn Link.new(settings: Settings, now: MonotonicTime) -> Link {
   Link {
+    settings,
     incoming: ReceiveWindow(settings.receive_window),
     outgoing: SendWindow(settings.send_window),
+    last_heard_at: now,
   }
 }
 
 // ## Receiving
 
 // If this fails, close the link.
-pub fn Link.receive(edit self, frame: Frame) fails Fault {
+pub fn Link.receive(edit self, frame: Frame, now: MonotonicTime) fails Fault {
   require not @incoming.is_full()
 
+  @last_heard_at = now
   match frame {
     :data(number, expects, payload) => {
       @receive_acknowledgment(expects)
-      @incoming.accept(number, payload) catch e { fail Fault.out_of_sequence(e.expected, e.got) }
+      @incoming.accept(number, payload, now) catch e {
+        fail Fault.out_of_sequence(e.expected, e.got)
+      }
     }
     :acknowledgment(expects) => @receive_acknowledgment(expects)
     :control(control) => @receive_control(control)
@@ -70,9 +91,9 @@ fn Link.receive_acknowledgment(edit self, expects: Sequence) fails Fault {
 
 fn Link.receive_control(edit self, control: Control) fails Fault {
   match control {
-    :start_confirmed => if @phase is :starting { @phase = :started }
+    :start_confirmed => if @phase is :starting(_) { @phase = :started }
     :test_request => @test_replies_owed += 1
-    :test_reply => {}
+    :test_reply => @test_sent_at = none
     // Only the server starts or stops data transfer, and it never asks to stop.
     :start | :stop | :stop_confirmed => fail Fault.unexpected(control)
   }
@@ -89,16 +110,21 @@ pub fn Link.close(edit self) { @phase = :closing }
 // Returns the next frame that's due, and counts it as sent.
 pub fn Link.next_frame(edit self, now: MonotonicTime) -> Frame? {
   if @phase is :connected {
-    @phase = :starting
+    @phase = :starting(now)
     return :control(:start)
   }
 
-  if @is_acknowledgment_due() { return :acknowledgment(@incoming.acknowledge()) }
+  if @is_acknowledgment_due(now) { return :acknowledgment(@incoming.acknowledge()) }
   if @phase is :closing { return none }
 
   if @test_replies_owed > 0 {
     @test_replies_owed -= 1
     return :control(:test_reply)
+  }
+
+  if now >= @test_time() {
+    @test_sent_at = now
+    return :control(:test_request)
   }
 
   if @phase is :started and not @outgoing.is_full() and not @interrogations.is_empty() {
@@ -109,6 +135,44 @@ pub fn Link.next_frame(edit self, now: MonotonicTime) -> Frame? {
   none
 }
 
-fn Link.is_acknowledgment_due(self) -> Bool {
-  @incoming.acknowledged < @incoming.logged and (@incoming.is_full() or @phase is :closing)
+fn Link.is_acknowledgment_due(self, now: MonotonicTime) -> Bool {
+  @incoming.acknowledged < @incoming.logged
+    and (@incoming.is_full() or @phase is :closing or now >= @acknowledgment_time())
+}
+
+// ## Timers
+
+// Fails if the turbine has had its time to reply to something, and hasn't.
+pub fn Link.check_replies(self, now: MonotonicTime) fails Fault {
+  if @first_deadline() is some((deadline, fault)) and now >= deadline { fail fault }
+}
+
+// When the link next needs attention, if nothing arrives first.
+pub fn Link.wake_time(self) -> MonotonicTime {
+  time_to_send = min(@acknowledgment_time(), @test_time())
+  (deadline, _) = @first_deadline() else return time_to_send
+  min(deadline, time_to_send)
+}
+
+// The deadline of the reply that has been awaited longest, and the fault if it's missed.
+fn Link.first_deadline(self) -> (MonotonicTime, Fault)? {
+  var awaited = List<(MonotonicTime, Fault)>()
+  if @phase is :starting(since) { awaited.push((since, :start_overdue)) }
+  if @outgoing.sent_at.min() is some(since) { awaited.push((since, :acknowledgment_overdue)) }
+  if @test_sent_at is some(since) { awaited.push((since, :test_reply_overdue)) }
+
+  (since, fault) = try awaited.min_by(((time, _)) => time)
+  (since + @settings.reply_timeout, fault)
+}
+
+// When to acknowledge what has arrived, even if the window isn't full.
+fn Link.acknowledgment_time(self) -> MonotonicTime {
+  oldest = @incoming.received_at.min() else return MonotonicTime.distant_future()
+  oldest + @settings.acknowledge_within
+}
+
+// When to test a quiet link. There's only one test at a time.
+fn Link.test_time(self) -> MonotonicTime {
+  if @test_sent_at is not none { return MonotonicTime.distant_future() }
+  @last_heard_at + @settings.test_after
 }

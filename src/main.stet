@@ -14,28 +14,39 @@ import ./link
 import ./operators
 import ./session
 
+type Timer = Duration where 0s < it <= 48h, "must be over 0s and at most 48h"
+
 // Receives wind turbines' events over IEC 60870-5-104, and logs them for operators.
 data Options {
   listen: net.Address,             // where turbines connect
   http: net.Address,               // where operators connect
   data: cli.File?,                 // the folder that holds the log (data by default)
-  send_window: WindowSize = 12,    // the most data frames to send without an acknowledgment
-  receive_window: WindowSize = 8,  // the most data frames to receive before acknowledging them
-}
+  send_window: WindowSize = 12,    // the most data frames to send unacknowledged
+  receive_window: WindowSize = 8,  // the most data frames to receive before acknowledging
+  t1: Timer = 15s,                 // how long a turbine has to reply
+  t2: Timer = 10s,                 // the longest that the server delays an acknowledgment
+  t3: Timer = 20s,                 // how long a link may be quiet before it's tested
+} where t2 < t1, "--t2 must be shorter than --t1"
 
 Options is cli.Cli {
   send_window as "-k --send-window", receive_window as "-w --receive-window"
 }
 
 fn Options.link_settings(self) -> link.Settings {
-  link.Settings { send_window: @send_window, receive_window: @receive_window }
+  link.Settings {
+    send_window: @send_window,
+    receive_window: @receive_window,
+    reply_timeout: @t1,
+    acknowledge_within: @t2,
+    test_after: @t3,
+  }
 }
 
 fn serve_turbines(address: net.Address, settings: link.Settings) {
   has_listened = listener.serve(
     address.host,
     address.port,
-    session.options,
+    session.listener_options(settings),
     port => Console.line("turbines: {address.line_with_port(port)}"),
     connection => session.run(edit connection, settings),
     session.send_goodbye,

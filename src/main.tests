@@ -2,8 +2,8 @@
 // by hand, so that they share nothing with the server's own code for that.
 import codec
 import server/scenarios {
-  TestClient, anonymous, checkpoint, connect_to, power_loss, send_sigterm, set_disk_fault, start,
-  write_bytes,
+  Checkpoint, TestClient, anonymous, checkpoint, connect_to, power_loss, run_command, send_sigterm,
+  set_disk_fault, start, wait, write_bytes,
 }
 import ./helpers { hex }
 
@@ -168,5 +168,118 @@ test "before data transfer starts, a turbine may test the link but not send even
     expect send("a", "{test_request} {test_request}") == "{test_reply} {test_reply}"
     expect send("a", events(7, 0, 1)) == "closed"
     expect logged() == []
+  })
+}
+
+// ## Timers
+
+// Expects the link to be silent until this many seconds after a checkpoint, and then to give this.
+// A scene's own steps add just over 150 ms, as they do for a reply that comes at once.
+fn expect_at(since: Checkpoint, seconds: Int, name: Str, expected: Str) {
+  expect send(name, "", 1h) == expected
+  elapsed_ms = checkpoint().at - since.at
+  expect seconds * 1000 <= elapsed_ms <= seconds * 1000 + 155
+}
+
+test "events are acknowledged t2 after the first one that's waiting" {
+  with_server(["--t2", "4s"], () => {
+    open_link("a")
+    since = checkpoint()
+    expect send("a", events(7, 0, 1), 3s) == ""
+    expect send("a", events(7, 1, 2)) == ""
+    expect_at(since, 4, "a", acknowledgment(2))
+  })
+}
+
+test "a quiet link is tested after t3, and stays open for as long as it answers" {
+  with_server(["--t3", "100s"], () => {
+    open_link("a")
+    for _ in 0..3 {
+      since = checkpoint()
+      expect send("a", test_reply) == ""
+      expect_at(since, 100, "a", test_request)
+      expect send("a", "", 14s) == ""
+    }
+  })
+}
+
+test "a link closes t1 after a start that isn't confirmed" {
+  with_server(["--t1", "12s"], () => {
+    since = checkpoint()
+    connect("a")
+    expect_at(since, 12, "a", "closed")
+    expect since.was_logged("the start's confirmation was overdue")
+  })
+}
+
+test "a link closes t1 after a frame that isn't acknowledged, whatever else it sends" {
+  with_server(["-w", "1"], () => {
+    connect("a")
+    since = checkpoint()
+    expect send("a", start_confirmation) == data(0, 0, interrogate_all)
+    wait(10s)
+    expect send("a", "{acknowledgment(0)} {data(0, 0, event(7, 0))}") == acknowledgment(1)
+    expect_at(since, 15, "a", "closed")
+    expect since.was_logged("an acknowledgment was overdue")
+  })
+}
+
+test "a link closes t1 after a test that isn't answered, while a healthy one carries on" {
+  with_server(["-w", "1"], () => {
+    open_link("healthy")
+    open_link("late")
+    since = checkpoint()
+    expect send("late", test_request) == test_reply
+    expect_at(since, 20, "late", test_request)
+    expect send("healthy", test_reply) == test_request
+
+    expect send("late", events(7, 0, 1)) == acknowledgment(1)  // An event isn't a test reply.
+    expect_at(since, 35, "late", "closed")
+    expect since.was_logged("a test reply was overdue")
+    expect send("healthy", events(8, 0, 1)) == acknowledgment(1)
+  })
+}
+
+test "bytes that never finish a frame don't keep a link open" {
+  with_server(["--t3", "5s"], () => {
+    open_link("a")
+    since = checkpoint()
+    expect send("a", "{test_request} 68 fd") == test_reply
+    expect_at(since, 5, "a", test_request)
+    for _ in 0..14 { expect send("a", "00", 1s) == "" }
+    expect_at(since, 20, "a", "closed")
+  })
+}
+
+test "a reply that arrives in time counts, even if the server is waiting for the disk" {
+  // The reply may be split between two reads.
+  split = each(0, 6)
+  with_server(["-w", "1"], () => {
+    connect("a")
+    expect send("a", start_confirmation) == data(0, 0, interrogate_all)
+    wait(14s)
+    set_disk_fault(:slow(3s))
+    expect send("a", "{data(0, 0, event(7, 0))} {acknowledgment(1)[..split]}") == ""
+    expect send("a", acknowledgment(1)[split..], 10s) == acknowledgment(1)
+    expect send("a", test_request) == test_reply
+  })
+}
+
+test "an acknowledgment waits for a slow disk, even past t2, and other links don't" {
+  with_server(["-w", "1", "--t2", "1s"], () => {
+    open_link("a")
+    open_link("other")
+    set_disk_fault(:slow(5s))
+    expect send("a", events(7, 0, 1), 4s) == ""
+    expect send("other", test_request) == test_reply
+    expect send("a", "", 10s) == acknowledgment(1)
+  })
+}
+
+test "windows and timers that make no sense are refused" {
+  flags = each("-k 0", "-w 32768", "--t3 0s", "--t1 49h", "--t1 10s --t2 10s")
+  scenarios.run(main, autostart: false, settings: ["OPERATOR_TOKENS=ann:{token}"], () => {
+    result = run_command("--listen 127.0.0.1:2404 --http 127.0.0.1:8090 {flags}")
+    expect result.exit_code == 2 and result.stderr.contains("must")
   })
 }

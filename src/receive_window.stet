@@ -8,7 +8,11 @@ pub type ReceiveWindow {
   pub readonly acknowledged: Size = 0,
   pub readonly logged: Size = 0,
   pub readonly unlogged: List<Asdu> = [],
+  // one for each unacknowledged frame, in order
+  pub readonly received_at: List<MonotonicTime> = [],
 }
+  claim @received_at.size == @logged + @unlogged.size - @acknowledged
+
   // Nothing is acknowledged before it's logged.
   claim @acknowledged <= @logged
 
@@ -23,17 +27,23 @@ pub fn ReceiveWindow.received(self) -> Int { @logged + @unlogged.size }
 
 pub fn ReceiveWindow.is_full(self) -> Bool { @received() - @acknowledged >= @limit }
 
-pub fn ReceiveWindow.accept(edit self, number: Sequence, take asdu: Asdu) {
+pub fn ReceiveWindow.accept(edit self, number: Sequence, take asdu: Asdu, now: MonotonicTime) {
   require not @is_full()
 
   // Only the next frame is accepted, and any other changes nothing.
   claim succeeds == (number == (old @received()) % 32_768)
-  claim if succeeds { @unlogged == old @unlogged + [asdu] } else { self == old self }
+  claim if succeeds {
+    @unlogged == old @unlogged + [asdu] and @received_at == old @received_at + [now]
+  } else {
+    self == old self
+  }
+
   claim @logged == old @logged and @acknowledged == old @acknowledged
 
   expected = @received() % sequence_count
   if number != expected { fail OutOfSequence { expected, got: number } }
   @unlogged.push(asdu)
+  @received_at.push(now)
 }
 
 // Call this only once everything in `unlogged` is safely on disk.
@@ -49,6 +59,7 @@ pub fn ReceiveWindow.acknowledge(edit self) -> Sequence {
   claim result == @logged % 32_768
   claim @acknowledged == @logged and @logged == old @logged and @unlogged == old @unlogged
 
+  @received_at.remove_range(0, @logged - @acknowledged)
   @acknowledged = @logged
   @logged % sequence_count
 }

@@ -1,18 +1,28 @@
 // Runs one turbine's connection. It joins the link's rules to the socket and the log.
 import error
 import net
+import tasks
 import server/listener { Connection }
 import ./event_log
 import ./frames { Frame }
 import ./link { Fault, Link, Settings }
 
-pub const options: listener.Options = listener.Options { files_per_connection: 0 }
+const never_woken = tasks.Notify.new()
+
+pub fn listener_options(settings: Settings) -> listener.Options {
+  listener.Options {
+    idle_timeout: forever,  // The link tests a quiet turbine itself.
+    read_timeout: settings.reply_timeout,
+    write_timeout: settings.reply_timeout,
+    files_per_connection: 0,
+  }
+}
 
 pub fn run(edit connection: Connection, settings: Settings) {
   peer = "{connection.address() else fail listener.EndReason.closed}"
   Log.line("link to {peer} opened")
 
-  var link = Link(settings)
+  var link = Link(settings, Clock.monotonic())
   exchange_frames(edit connection, edit link, peer) catch e {
     match e {
       Fault(fault) => Log.line("link to {peer} closed: {fault}")
@@ -37,21 +47,34 @@ pub fn send_goodbye(_socket: net.Conn, _reason: listener.EndReason) {}
 fn exchange_frames(edit connection: Connection, edit link: Link, peer: Str) {
   loop {
     send_due_frames(edit connection, edit link)
-    connection.mark_idle()
-    connection.fill_buffer()
-    receive_frames(edit connection, edit link, peer) catch Fault(fault) {
+    wait_for_frame(edit connection, link.wake_time())
+
+    // Replies are judged as of this read, and only after its frames are handled. Otherwise one that
+    // arrived in time, while the server was waiting for the disk, would count as overdue.
+    read_at = Clock.monotonic()
+    receive_frames(edit connection, edit link, peer, read_at) catch Fault(fault) {
       log_received(edit link, peer)  // The frames before the bad one were in order.
       fail fault
     }
 
     log_received(edit link, peer)
+    link.check_replies(read_at)
+  }
+}
+
+fn wait_for_frame(edit connection: Connection, until: MonotonicTime) {
+  connection.mark_idle()
+  while frames.parse(connection.buffered()) is :incomplete {
+    // A wait of no time wouldn't look at the socket, where a reply may be waiting.
+    timeout = max(until - Clock.monotonic(), 1ms)
+    if connection.wait_for_more_input_or(never_woken, timeout, () => false) is not :input { return }
   }
 }
 
 // Handles each whole frame that has arrived.
-fn receive_frames(edit connection: Connection, edit link: Link, peer: Str) {
+fn receive_frames(edit connection: Connection, edit link: Link, peer: Str, read_at: MonotonicTime) {
   while take_frame(edit connection) is some(frame) {
-    link.receive(frame)
+    link.receive(frame, read_at)
     if link.incoming.is_full() {
       log_received(edit link, peer)
       send_due_frames(edit connection, edit link)
