@@ -9,6 +9,9 @@ pub type Address = u16
 
 pub const broadcast: Address = 0xffff
 
+// The standard doesn't use address 0.
+pub fn is_turbine(address: Address) -> Bool { address != 0 and address != broadcast }
+
 pub data Asdu { bytes: List<u8> } where header_size <= bytes.size <= max_size
 
 pub fn Asdu.type_id(self) -> u8 { @bytes[0] }

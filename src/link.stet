@@ -107,6 +107,9 @@ pub fn Link.close(edit self) { @phase = :closing }
 
 // ## Sending
 
+// If the same request is still waiting to be sent, its answer will do for both.
+pub fn Link.interrogate(edit self, turbine: Address) { @interrogations.push_unique(turbine) }
+
 // Returns the next frame that's due, and counts it as sent.
 pub fn Link.next_frame(edit self, now: MonotonicTime) -> Frame? {
   if @phase is :connected {

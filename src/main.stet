@@ -8,6 +8,7 @@ import server/http
 import server/listener
 import server/saved_state
 import server/saved_state_disk
+import ./directory { Directory }
 import ./event_log { database }
 import ./frames { WindowSize }
 import ./link
@@ -74,7 +75,7 @@ fn main() {
   options = cli.read<Options>("substation")
   tokens = config.tokens_from_env("OPERATOR_TOKENS")
   data: Path = options.data?.path() else "data"
-  with saved_state.Store = saved_state_disk.open_in(database, data) {
+  with saved_state.Store = saved_state_disk.open_in(database, data), Directory = directory.new() {
     tasks.all(
       () => serve_turbines(options.listen, options.link_settings()),
       () => serve_operators(options.http, tokens),

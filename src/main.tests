@@ -2,8 +2,8 @@
 // by hand, so that they share nothing with the server's own code for that.
 import codec
 import server/scenarios {
-  Checkpoint, TestClient, anonymous, checkpoint, connect_to, power_loss, run_command, send_sigterm,
-  set_disk_fault, start, wait, write_bytes,
+  Checkpoint, TestClient, anonymous, checkpoint, close, connect_to, power_loss, run_command,
+  send_sigterm, set_disk_fault, start, wait, write_bytes,
 }
 import ./helpers { hex }
 
@@ -305,5 +305,102 @@ test "windows and timers that make no sense are refused" {
   scenarios.run(main, autostart: false, settings: ["OPERATOR_TOKENS=ann:{token}"], () => {
     result = run_command("--listen 127.0.0.1:2404 --http 127.0.0.1:8090 {flags}")
     expect result.exit_code == 2 and result.stderr.contains("must")
+  })
+}
+
+// ## Asking for a turbine's state
+
+fn interrogation(turbine: u8) -> Text { "64 01 06 00 {spaced([turbine])} 00 00 00 00 14" }
+
+fn ask(turbine: Int) -> Int {
+  operator().post("/turbines/{turbine}/interrogation", "").status()
+}
+
+fn connected() -> List<Int> {
+  list = operator().get("/turbines")
+  List.filled_by(list.int_at("turbines.size"), i => list.int_at("turbines.{i}.turbine"))
+}
+
+test "an operator's request goes to that turbine alone, and its answer is logged" {
+  with_server([], () => {
+    open_link("a")
+    open_link("b")
+    expect send("b", events(8, 0, 1)) == "" and send("a", events(7, 0, 2)) == ""
+    expect connected() == [7, 8]
+
+    reply = operator().post("/turbines/7/interrogation", "")
+    expect reply.status() == 202 and reply.int_at("after") == 3
+    expect send("a", "") == data(1, 2, interrogation(7))  // This acknowledges its events too.
+    expect send("b", "") == ""
+
+    confirmed = data(2, 2, "64 01 07 00 07 00 00 00 00 14")
+    power = data(3, 2, "0d 01 14 00 07 00 64 00 00 00 90 bb 44 00")
+    finished = data(4, 2, "64 01 0a 00 07 00 00 00 00 14")
+    expect send("a", "{confirmed} {power} {finished}") == ""
+
+    page = operator().get("/events?turbine=7&after=3")
+    expect List.filled_by(3, i => page.text_at("entries.{i}.cause"))
+      == ["confirmed", "interrogated", "finished"]
+    expect page.json_at("entries.1.events") == `[{"point":100,"value":1500.5,"flags":[]}]`
+  })
+}
+
+test "only an operator can ask, and only about a turbine that's connected" {
+  with_server([], () => {
+    open_link("a")
+    expect send(
+      "a",
+      "{events(7, 0, 1)} {data(1, 1, "64 01 07 00 ff ff 00 00 00 14")} {events(0, 2, 3)}",
+    ) == ""
+    expect connected() == [7]
+    expect anonymous().get("/turbines").status() == 401
+    expect anonymous().post("/turbines/7/interrogation", "").status() == 401
+    for turbine in [0, 8, 65_535, 65_543] { expect ask(turbine) == 404 }
+    expect send("a", "") == ""
+
+    close("a")
+    wait(1s)
+    expect connected() == [] and ask(7) == 404
+  })
+}
+
+test "requests wait while the send window is full, and a repeated one is sent once" {
+  with_server(["-k", "2", "-w", "4"], () => {
+    open_link("gateway")
+    greetings = List.filled_by(4, i => data(i, 1, event(u8(i + 1), 0)))
+    expect send("gateway", greetings.join(" ")) == acknowledgment(4)
+
+    for turbine in [1, 2, 3, 4, 3] { expect ask(turbine) == 202 }
+    expect send("gateway", "") == "{data(1, 4, interrogation(1))} {data(2, 4, interrogation(2))}"
+    expect send("gateway", acknowledgment(1)) == ""
+    expect send("gateway", acknowledgment(2)) == data(3, 4, interrogation(3))
+    expect send("gateway", acknowledgment(4)) == data(4, 4, interrogation(4))
+  })
+}
+
+test "a turbine that has reconnected can be asked, before and after its old link ends" {
+  with_server(["-w", "1"], () => {
+    for name in ["old", "new"] {
+      open_link(name)
+      expect send(name, events(7, 0, 1)) == acknowledgment(1)
+    }
+
+    expect ask(7) == 202 and send("new", "") == data(1, 1, interrogation(7))
+    close("old")
+    wait(1s)
+    expect ask(7) == 202 and send("new", "") == data(2, 1, interrogation(7))
+  })
+}
+
+test "a link may speak for 1,024 turbines, and closes after one more" {
+  with_server(["-w", "1024"], () => {
+    open_link("a")
+    greetings = List.filled_by(
+      1_025,
+      i => data(i, 1, "01 01 03 00 {spaced(u16(i + 1).le_bytes())} 01 00 00 01"),
+    )
+    expect send("a", greetings[..1_024].join(" ")) == acknowledgment(1_024)
+    expect ask(1_024) == 202 and send("a", "") != ""
+    expect send("a", greetings[1_024]) == "{acknowledgment(1_025)} closed"
   })
 }

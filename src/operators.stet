@@ -1,13 +1,41 @@
 // The HTTP routes that operators use.
 import codec
+import error
 import json { Json }
-import server/http { SignedIn }
+import server/http { Accepted, SignedIn }
 import server/verbs { Verbs }
 import ./asdu { Address }
+import ./directory { Connected }
 import ./event_log { Entry, EntryId, database }
 import ./events { Event }
 
-pub fn add_routes(edit router: http.Router<Text>) { router.read("GET /events", list_events) }
+pub fn add_routes(edit router: http.Router<Text>) {
+  router.read("GET /events", list_events)
+  router.read("GET /turbines", list_turbines)
+  router.write("POST /turbines/:turbine/interrogation", interrogate)
+}
+
+// ## Turbines
+
+data TurbineList is Json { turbines: List<Connected> }
+
+fn list_turbines(_: SignedIn<Text>) -> TurbineList {
+  TurbineList { turbines: directory.connected_turbines() }
+}
+
+// The turbine's answer will be in the log after this entry.
+data Requested is Json { after: EntryId }
+
+fn interrogate(_: SignedIn<Text>, turbine: Address) -> Accepted<Requested> {
+  after = database.state().last_id
+  if not directory.request_interrogation(turbine) {
+    fail error.not_found("that turbine isn't connected")
+  }
+
+  Accepted(Requested { after })
+}
+
+// ## The log
 
 type PageSize = Int where 1 <= it <= 1_000
 

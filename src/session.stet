@@ -1,13 +1,11 @@
 // Runs one turbine's connection. It joins the link's rules to the socket and the log.
 import error
 import net
-import tasks
 import server/listener { Connection }
+import ./directory { Listing, TooManyTurbines }
 import ./event_log
 import ./frames { Frame }
 import ./link { Fault, Link, Settings }
-
-const never_woken = tasks.Notify.new()
 
 pub fn listener_options(settings: Settings) -> listener.Options {
   listener.Options {
@@ -22,10 +20,12 @@ pub fn run(edit connection: Connection, settings: Settings) {
   peer = "{connection.address() else fail listener.EndReason.closed}"
   Log.line("link to {peer} opened")
 
+  listing = directory.add(peer)
   var link = Link(settings, Clock.monotonic())
-  exchange_frames(edit connection, edit link, peer) catch e {
+  exchange_frames(edit connection, edit link, listing) catch e {
     match e {
       Fault(fault) => Log.line("link to {peer} closed: {fault}")
+      TooManyTurbines(_) => Log.line("link to {peer} closed: it spoke for too many turbines")
       error.Error(failure) => Log.line("link to {peer} closed: can't write the log: {failure}")
       listener.EndReason(reason) => {
         Log.line("link to {peer} closed: {reason}")
@@ -44,39 +44,48 @@ pub fn run(edit connection: Connection, settings: Settings) {
 pub fn send_goodbye(_socket: net.Conn, _reason: listener.EndReason) {}
 
 // Runs until something ends the link.
-fn exchange_frames(edit connection: Connection, edit link: Link, peer: Str) {
+fn exchange_frames(edit connection: Connection, edit link: Link, listing: Listing) {
   loop {
+    for turbine in listing.take_requests() { link.interrogate(turbine) }
     send_due_frames(edit connection, edit link)
-    wait_for_frame(edit connection, link.wake_time())
+    wait_for_work(edit connection, listing, link.wake_time())
 
     // Replies are judged as of this read, and only after its frames are handled. Otherwise one that
     // arrived in time, while the server was waiting for the disk, would count as overdue.
     read_at = Clock.monotonic()
-    receive_frames(edit connection, edit link, peer, read_at) catch Fault(fault) {
-      log_received(edit link, peer)  // The frames before the bad one were in order.
+    receive_frames(edit connection, edit link, listing, read_at) catch Fault(fault) {
+      log_received(edit link, listing)  // The frames before the bad one were in order.
       fail fault
     }
 
-    log_received(edit link, peer)
+    log_received(edit link, listing)
     link.check_replies(read_at)
   }
 }
 
-fn wait_for_frame(edit connection: Connection, until: MonotonicTime) {
+// Waits for a whole frame or an operator's request.
+fn wait_for_work(edit connection: Connection, listing: Listing, until: MonotonicTime) {
   connection.mark_idle()
   while frames.parse(connection.buffered()) is :incomplete {
     // A wait of no time wouldn't look at the socket, where a reply may be waiting.
     timeout = max(until - Clock.monotonic(), 1ms)
-    if connection.wait_for_more_input_or(never_woken, timeout, () => false) is not :input { return }
+    result =
+      connection.wait_for_more_input_or(listing.notify(), timeout, () => listing.has_requests())
+    if result is not :input { return }
   }
 }
 
 // Handles each whole frame that has arrived.
-fn receive_frames(edit connection: Connection, edit link: Link, peer: Str, read_at: MonotonicTime) {
+fn receive_frames(
+  edit connection: Connection,
+  edit link: Link,
+  listing: Listing,
+  read_at: MonotonicTime,
+) {
   while take_frame(edit connection) is some(frame) {
     link.receive(frame, read_at)
     if link.incoming.is_full() {
-      log_received(edit link, peer)
+      log_received(edit link, listing)
       send_due_frames(edit connection, edit link)
     }
   }
@@ -93,10 +102,12 @@ fn take_frame(edit connection: Connection) -> Frame? {
   }
 }
 
-fn log_received(edit link: Link, peer: Str) {
+fn log_received(edit link: Link, listing: Listing) {
   if link.incoming.unlogged.is_empty() { return }
-  event_log.append(peer, link.incoming.unlogged)
+  turbines = link.incoming.unlogged.map(asdu => asdu.address())
+  event_log.append(listing.peer, link.incoming.unlogged)
   link.mark_logged()
+  listing.add_turbines(turbines)
 }
 
 fn send_due_frames(edit connection: Connection, edit link: Link) {

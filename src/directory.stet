@@ -1,0 +1,108 @@
+// Which turbines are on which open links, so that operators' requests can reach them. A turbine is
+// on a link once that link has carried an ASDU with its address.
+import json { Json }
+import shared_state { SharedState, Table, Tx, Visitor }
+import tasks
+import ./asdu { Address }
+
+// A gateway may speak for many turbines. This only stops one link from using up the memory.
+pub const max_turbines_per_link = 1_024
+
+const request_added = tasks.Notify.new()
+
+type LinkId = Int
+
+// `requests` has the turbines that operators have asked about, until the link's session takes them.
+data OpenLink { peer: Text, turbines: Set<Address> = Set(), requests: List<Address> = [] }
+
+pub type State { links: Table<LinkId, OpenLink> = Table(), last_id: LinkId = 0 }
+
+pub shared port Directory = SharedState<State>
+
+fn State.visit_tables(edit self, edit visitor: Visitor) { @links.visit(edit visitor) }
+
+pub fn new() -> SharedState<State> { shared_state.new(State {}, State.visit_tables) }
+
+// ## For sessions
+
+// A link's place in the directory. It's removed however the session ends, even in a panic.
+pub unique type Listing { id: LinkId, pub readonly peer: Text } cleanup remove(id)
+
+pub data TooManyTurbines {}
+
+pub fn add(peer: Str) -> Listing {
+  id = shared_state.change(Directory, (state, _) => {
+    state.last_id += 1
+    state.links.put(state.last_id, OpenLink { peer })
+    state.last_id
+  })
+
+  Listing { id, peer }
+}
+
+fn remove(id: LinkId) {
+  shared_state.change(Directory, (state, _) => state.links.remove(id))
+}
+
+pub fn Listing.add_turbines(self, addresses: [Address]) fails TooManyTurbines {
+  id = @id
+  added = shared_state.read(Directory, state => {
+    addresses.filter(
+      address => asdu.is_turbine(address) and not state.links.at(id).turbines.has(address)
+    )
+  })
+
+  if added.is_empty() { return }
+
+  shared_state.change(Directory, (state, _) => {
+    edit link = state.links.at_to_edit(id)
+    link.turbines.extend(added)
+    if link.turbines.size > max_turbines_per_link { fail TooManyTurbines {} }
+  })
+}
+
+// This is woken when `has_requests` may have become true.
+pub fn Listing.notify(self) -> tasks.Notify { request_added.derive(@id) }
+
+pub fn Listing.has_requests(self) -> Bool {
+  shared_state.read(Directory, state => not state.links.at(@id).requests.is_empty())
+}
+
+pub fn Listing.take_requests(self) -> List<Address> {
+  if not @has_requests() { return [] }
+  shared_state.change(
+    Directory,
+    (state, _) => replace(edit state.links.at_to_edit(@id).requests, []),
+  )
+}
+
+// ## For operators
+
+pub data Connected is Json { turbine: Address, peer: Text }
+
+pub fn connected_turbines() -> List<Connected> {
+  shared_state.read(Directory, state => {
+    var found = List<Connected>()
+    state.links.each((_, link) => {
+      for turbine in link.turbines { found.push(Connected { turbine, peer: link.peer }) }
+    })
+
+    found.sorted_by(each => each.turbine)
+  })
+}
+
+// Returns false if the turbine isn't connected.
+pub fn request_interrogation(turbine: Address) -> Bool {
+  shared_state.change(Directory, (state, tx) => state.add_request(edit tx, turbine))
+}
+
+// A turbine that has reconnected is on two links until the dead one times out, so ask on each.
+fn State.add_request(edit self, edit tx: Tx, turbine: Address) -> Bool {
+  ids = @links.keys_where((_, link) => link.turbines.has(turbine))
+  for id in ids {
+    @links.at_to_edit(id).requests.push_unique(turbine)
+    tx.wake_all(request_added.derive(id))
+  }
+
+  not ids.is_empty()
+}
