@@ -69,7 +69,7 @@ pub fn Link.new(settings: Settings, now: MonotonicTime) -> Link {
 
 // If this fails, close the link.
 pub fn Link.receive(edit self, frame: Frame, now: MonotonicTime) fails Fault {
-  require not @incoming.is_full()
+  require not (frame is :data(_, _, _) and @incoming.is_full())
 
   @last_heard_at = now
   match frame {

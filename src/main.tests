@@ -1,6 +1,7 @@
 // These tests run the real main on a simulated network, disk and clock. They write and read frames
 // by hand, so that they share nothing with the server's own code for that.
 import codec
+import tasks
 import server/scenarios {
   Checkpoint, TestClient, anonymous, checkpoint, close, connect_to, power_loss, run_command,
   send_sigterm, set_disk_fault, start, wait, write_bytes,
@@ -402,5 +403,60 @@ test "a link may speak for 1,024 turbines, and closes after one more" {
     expect send("a", greetings[..1_024].join(" ")) == acknowledgment(1_024)
     expect ask(1_024) == 202 and send("a", "") != ""
     expect send("a", greetings[1_024]) == "{acknowledgment(1_025)} closed"
+  })
+}
+
+// ## Races and failures
+
+fn logged_from(turbine: u8) -> List<Text> { logged().filter(asdu => hex(asdu)[4] == turbine) }
+
+// With `only: []` there are no faults, and just the order of the server's tasks changes.
+test "turbines and operators that act at once each get their own answers" {
+  with_server(["-w", "2"], () => {
+    for turbine in 1..=3 {
+      open_link("{turbine}")
+      expect send("{turbine}", events(u8(turbine), 0, 2)) == acknowledgment(2)
+    }
+
+    replies = simulate(only: [], () => tasks.map_index(3, i => {
+      turbine = u8(i + 1)
+      (reply, status) =
+        tasks.all(() => send("{turbine}", events(turbine, 2, 4)), () => ask(turbine))
+      expect status == 202
+      copy "{reply} {send("{turbine}", "")}".trim()
+    }))
+
+    for i, reply in replies {
+      turbine = u8(i + 1)
+      asked_first = "{data(1, 2, interrogation(turbine))} {acknowledgment(4)}"
+      asked_last = "{acknowledgment(4)} {data(1, 4, interrogation(turbine))}"
+      expect reply == asked_first or reply == asked_last
+      expect logged_from(turbine) == List.filled_by(4, point => event(turbine, point))
+    }
+  })
+}
+
+// This runs many times, each with a different fault inside `simulate`: a crash, a power loss, a
+// full disk or a failed sync, at each write and sync in turn.
+test "whatever fails, every acknowledged event is in the log, once and in order" {
+  with_server(["-w", "2"], () => {
+    for name in ["1", "2"] { open_link(name) }
+    replies = simulate(() => tasks.map_index(2, i => send("{i + 1}", events(u8(i + 1), 0, 4), 5s)))
+
+    // A failed sync can leave bytes that look saved, so write again and then cut the power.
+    open_link("later")
+    expect send("later", events(3, 0, 2), 5s) == acknowledgment(2)
+    power_loss()
+    start([])
+    expect logged_from(3) == [event(3, 0), event(3, 1)]
+
+    for i, reply in replies {
+      turbine = u8(i + 1)
+      kept = logged_from(turbine)
+      expect kept == List.filled_by(kept.size, point => event(turbine, point))
+      for count in 1..=4 {
+        if reply.contains(acknowledgment(count)) { expect kept.size >= count }
+      }
+    }
   })
 }
