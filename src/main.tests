@@ -162,6 +162,38 @@ test "a shutdown acknowledges what has been logged" {
   })
 }
 
+test "a shutdown lets a write finish, and then doesn't wait for its link" {
+  with_server([], () => {
+    open_link("a")
+    set_disk_fault(:slow(1s))
+    expect send("a", events(7, 0, 1)) == ""
+    set_disk_fault(:ok)
+    since = checkpoint()
+    send_sigterm()
+    expect since.exit_codes() == [0] and checkpoint().at - since.at < 3000
+    expect send("a", "") == "{acknowledgment(1)} closed"
+  })
+}
+
+test "a shutdown doesn't wait for a turbine that never pauses" {
+  with_server([], () => {
+    open_link("a")
+    set_disk_fault(:slow(400ms))  // So the next event has always arrived when a write ends.
+    (_, elapsed_ms) = tasks.all(
+      () => for i in 0..100 {
+        if send("a", events(7, i, i + 1), 50ms).ends_with("closed") { break }
+      },
+      () => {
+        wait(1s)
+        since = checkpoint()
+        send_sigterm()
+        checkpoint().at - since.at
+      },
+    )
+    expect elapsed_ms < 3000
+  })
+}
+
 // ## Links that break the protocol
 
 test "a bad frame closes its own link, and nothing from it on is logged" {

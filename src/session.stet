@@ -67,6 +67,9 @@ fn exchange_frames(edit connection: Connection, edit link: Link, listing: Listin
 fn wait_for_work(edit connection: Connection, listing: Listing, until: MonotonicTime) {
   connection.mark_idle()
   while frames.parse(connection.buffered()) is :incomplete {
+    // A busy link is never idle, so a shutdown would otherwise wait for it.
+    if listener.is_draining() { fail listener.EndReason.draining }
+
     // A wait of no time wouldn't look at the socket, where a reply may be waiting.
     timeout = max(until - Clock.monotonic(), 1ms)
     result =
