@@ -55,8 +55,12 @@ pub type Link {
   // asking whichever ones are at the other end.
   interrogations: List<Address> = [asdu.broadcast],
 }
+  // The windows, which prove their own limits, are the sizes that the user set.
+  claim @incoming.limit == @settings.receive_window and @outgoing.limit == @settings.send_window
 
 pub fn Link.new(settings: Settings, now: MonotonicTime) -> Link {
+  claim result.settings == settings and not result.incoming.is_full()
+
   Link {
     settings,
     incoming: ReceiveWindow(settings.receive_window),
@@ -70,6 +74,46 @@ pub fn Link.new(settings: Settings, now: MonotonicTime) -> Link {
 // If this fails, close the link.
 pub fn Link.receive(edit self, frame: Frame, now: MonotonicTime) fails Fault {
   require not (frame is :data(_, _, _) and @incoming.is_full())
+
+  // A numbered frame is accepted exactly when its numbers are in sequence.
+  spec is_started = old @phase is :started
+  claim if frame is :data(number, expects, _) {
+    succeeds
+      == (is_started
+        and (old @outgoing).could_mean(expects)
+        and number == (old @incoming.received()) % 32_768)
+  }
+
+  claim if frame is :acknowledgment(expects) {
+    succeeds == (is_started and (old @outgoing).could_mean(expects))
+  }
+
+  // An accepted ASDU waits to be logged, and no other ever does.
+  claim if succeeds and frame is :data(_, _, payload) {
+    @incoming.unlogged == old @incoming.unlogged + [payload]
+  } else {
+    @incoming == old @incoming
+  }
+
+  claim @incoming.logged == old @incoming.logged
+  claim @incoming.acknowledged == old @incoming.acknowledged
+
+  // Each wait for a reply is ended by that reply, and by nothing else.
+  claim @test_sent_at == if frame is :control(:test_reply) { none } else { old @test_sent_at }
+  claim if frame is :control(:start_confirmed) and old @phase is :starting(_) {
+    @phase is :started
+  } else {
+    @phase == old @phase
+  }
+
+  claim match frame {
+    :data(_, expects, _) | :acknowledgment(expects) => if succeeds {
+      @outgoing.acknowledged % 32_768 == expects
+        and @outgoing.sent_at
+          == (old @outgoing.sent_at)[@outgoing.acknowledged - old @outgoing.acknowledged..]
+    }
+    :control(_) => @outgoing == old @outgoing
+  }
 
   @last_heard_at = now
   match frame {
@@ -112,6 +156,40 @@ pub fn Link.interrogate(edit self, turbine: Address) { @interrogations.push_uniq
 
 // Returns the next frame that's due, and counts it as sent.
 pub fn Link.next_frame(edit self, now: MonotonicTime) -> Frame? {
+  // A data frame is sent only if the send window has room, and takes the next number.
+  claim if result is some(:data(number, _, _)) {
+    old @outgoing.sent_at.size < @settings.send_window
+      and number == (old @outgoing.sent()) % 32_768
+      and @outgoing.sent_at == old @outgoing.sent_at + [now]
+  } else {
+    @outgoing == old @outgoing
+  }
+
+  // A frame acknowledges just what has been logged, and only a frame makes room in the window.
+  claim match result {
+    some(:data(_, expects, _)) | some(:acknowledgment(expects)) =>
+      expects == @incoming.logged % 32_768 and @incoming.acknowledged == @incoming.logged
+    some(:control(_)) | none => @incoming == old @incoming
+  }
+
+  claim @incoming.logged == old @incoming.logged and @incoming.unlogged == old @incoming.unlogged
+
+  // A start or a test begins a wait for its reply, and never restarts one.
+  claim if result is some(:control(:start)) {
+    old @phase is :connected and @phase == :starting(now)
+  } else {
+    @phase == old @phase
+  }
+
+  claim if result is some(:control(:test_request)) {
+    old @test_sent_at is none and @test_sent_at == now
+  } else {
+    @test_sent_at == old @test_sent_at
+  }
+
+  // A turbine is never left waiting on a full window once its events are logged.
+  claim if result is none and @incoming.unlogged.is_empty() { not @incoming.is_full() }
+
   if @phase is :connected {
     @phase = :starting(now)
     return :control(:start)
@@ -125,7 +203,7 @@ pub fn Link.next_frame(edit self, now: MonotonicTime) -> Frame? {
     return :control(:test_reply)
   }
 
-  if now >= @test_time() {
+  if @test_time() is some(due) and now >= due {
     @test_sent_at = now
     return :control(:test_request)
   }
@@ -139,22 +217,39 @@ pub fn Link.next_frame(edit self, now: MonotonicTime) -> Frame? {
 }
 
 fn Link.is_acknowledgment_due(self, now: MonotonicTime) -> Bool {
-  @incoming.acknowledged < @incoming.logged
-    and (@incoming.is_full() or @phase is :closing or now >= @acknowledgment_time())
+  if @incoming.acknowledged == @incoming.logged { return false }
+  @incoming.is_full() or @phase is :closing or (@acknowledgment_time() is some(due) and now >= due)
 }
 
 // ## Timers
 
+// Whether something that was sent has gone without its reply for the whole timeout.
+spec fn Link.is_overdue(self, now: MonotonicTime) -> Bool {
+  timeout = @settings.reply_timeout
+  (@phase is :starting(started_at) and now >= started_at + timeout)
+    or (@test_sent_at is some(tested_at) and now >= tested_at + timeout)
+    or any sent_at in @outgoing.sent_at { now >= sent_at + timeout }
+}
+
 // Fails if the turbine has had its time to reply to something, and hasn't.
 pub fn Link.check_replies(self, now: MonotonicTime) fails Fault {
+  claim fails == @is_overdue(now)
+
   if @first_deadline() is some((deadline, fault)) and now >= deadline { fail fault }
 }
 
 // When the link next needs attention, if nothing arrives first.
 pub fn Link.wake_time(self) -> MonotonicTime {
-  time_to_send = min(@acknowledgment_time(), @test_time())
-  (deadline, _) = @first_deadline() else return time_to_send
-  min(deadline, time_to_send)
+  // A session that sleeps until then doesn't sleep through a deadline.
+  claim every now: MonotonicTime {
+    if now < result { not @is_overdue(now) }
+  }
+
+  var time = MonotonicTime.distant_future()
+  if @first_deadline() is some((deadline, _)) { time = deadline }
+  if @acknowledgment_time() is some(due) { time = min(time, due) }
+  if @test_time() is some(due) { time = min(time, due) }
+  time
 }
 
 // The deadline of the reply that has been awaited longest, and the fault if it's missed.
@@ -169,13 +264,13 @@ fn Link.first_deadline(self) -> (MonotonicTime, Fault)? {
 }
 
 // When to acknowledge what has arrived, even if the window isn't full.
-fn Link.acknowledgment_time(self) -> MonotonicTime {
-  oldest = @incoming.received_at.min() else return MonotonicTime.distant_future()
+fn Link.acknowledgment_time(self) -> MonotonicTime? {
+  oldest = try @incoming.received_at.min()
   oldest + @settings.acknowledge_within
 }
 
 // When to test a quiet link. There's only one test at a time.
-fn Link.test_time(self) -> MonotonicTime {
-  if @test_sent_at is not none { return MonotonicTime.distant_future() }
+fn Link.test_time(self) -> MonotonicTime? {
+  if @test_sent_at is not none { return none }
   @last_heard_at + @settings.test_after
 }

@@ -30,6 +30,14 @@ pub fn SendWindow.send(edit self, now: MonotonicTime) -> Sequence {
   number
 }
 
+// Whether an acknowledgment's number fits some count of frames that have really been sent, without
+// taking back an earlier acknowledgment.
+pub spec fn SendWindow.could_mean(self, expects: Int) -> Bool {
+  any count in @acknowledged..=@sent() { wraps_to(count, expects) }
+}
+
+spec fn wraps_to(count: Int, number: Int) -> Bool { count % 32_768 == number }
+
 // Takes the turbine's word that it has every frame before the one that it expects.
 pub fn SendWindow.acknowledge(edit self, expects: Sequence) {
   // It frees just the frames that the turbine means, on either side of a wrap.
@@ -38,6 +46,7 @@ pub fn SendWindow.acknowledge(edit self, expects: Sequence) {
   }
 
   // Any other number is refused.
+  claim succeeds == (old self).could_mean(expects)
   claim if succeeds {
     old @acknowledged <= @acknowledged <= old @sent()
       and @acknowledged % 32_768 == expects
@@ -48,6 +57,7 @@ pub fn SendWindow.acknowledge(edit self, expects: Sequence) {
 
   count = (expects - @acknowledged).floor_mod(sequence_count)
   if count > @sent_at.size { fail NeverSent {} }
+  prove wraps_to(@acknowledged + count, expects)
   @acknowledged += count
   @sent_at.remove_range(0, count)
 }
