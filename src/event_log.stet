@@ -35,6 +35,8 @@ pub const database = saved_state.Database<State>.new()
 
 // Returns once the ASDUs are safely on disk. If it fails, they may or may not have been logged.
 pub fn append(peer: Str, asdus: [Asdu]) {
+  claim if succeeds { saved_state.Database.change returned _ }
+
   database.change(rules.no_caller(), (state, tx) => state.add(tx.now, peer, asdus))
 }
 

@@ -70,6 +70,11 @@ pub fn Frame.encode(self) -> List<u8> {
   }
 }
 
+// A frame's bytes are read as that frame, so its numbers reach the other side unchanged.
+pub proof fn reads_back(frame: Frame) {
+  claim parse(frame.encode()) == :whole(frame, frame.encode().size)
+}
+
 fn encode_parts(first: Int, second: Int, payload: [u8]) -> List<u8> {
   var bytes: List<u8> = [start_byte, u8(control_size + payload.size)]
   bytes.put_le16(u16(first))

@@ -73,7 +73,7 @@ pub fn Link.new(settings: Settings, now: MonotonicTime) -> Link {
 
 // If this fails, close the link.
 pub fn Link.receive(edit self, frame: Frame, now: MonotonicTime) fails Fault {
-  require not (frame is :data(_, _, _) and @incoming.is_full())
+  proved require not (frame is :data(_, _, _) and @incoming.is_full())
 
   // A numbered frame is accepted exactly when its numbers are in sequence.
   spec is_started = old @phase is :started

@@ -13,7 +13,12 @@ import ./event_log { database }
 import ./frames { WindowSize }
 import ./link
 import ./operators
+import ./receive_window
 import ./session
+
+// These leave no way around the claims in session.stet on what's acknowledged.
+claim never uses receive_window.ReceiveWindow.mark_logged except [session.log_received]
+claim never uses listener.Connection.send except [session.send_due_frames]
 
 type Timer = Duration where 0s < it <= 48h, "must be over 0s and at most 48h"
 

@@ -45,7 +45,11 @@ pub fn send_goodbye(_socket: net.Conn, _reason: listener.EndReason) {}
 
 // Runs until something ends the link.
 fn exchange_frames(edit connection: Connection, edit link: Link, listing: Listing) {
+  proved require link.incoming.unlogged.is_empty()
+
   loop {
+    invariant link.incoming.unlogged.is_empty()
+
     for turbine in listing.take_requests() { link.interrogate(turbine) }
     send_due_frames(edit connection, edit link)
     wait_for_work(edit connection, listing, link.wake_time())
@@ -85,7 +89,13 @@ fn receive_frames(
   listing: Listing,
   read_at: MonotonicTime,
 ) {
+  proved require not link.incoming.is_full()
+
+  claim if succeeds { not link.incoming.is_full() }
+
   while take_frame(edit connection) is some(frame) {
+    invariant not link.incoming.is_full()
+
     link.receive(frame, read_at)
     if link.incoming.is_full() {
       log_received(edit link, listing)
@@ -106,6 +116,13 @@ fn take_frame(edit connection: Connection) -> Frame? {
 }
 
 fn log_received(edit link: Link, listing: Listing) {
+  // ASDUs count as logged only once the log has taken those very ones.
+  claim before Link.mark_logged(marked) {
+    any event_log.append(_, asdus) returned _ { asdus == marked.incoming.unlogged }
+  }
+
+  claim if succeeds { link.incoming.unlogged.is_empty() }
+
   if link.incoming.unlogged.is_empty() { return }
   turbines = link.incoming.unlogged.map(asdu => asdu.address())
   event_log.append(listing.peer, link.incoming.unlogged)
@@ -114,6 +131,13 @@ fn log_received(edit link: Link, listing: Listing) {
 }
 
 fn send_due_frames(edit connection: Connection, edit link: Link) {
+  // Nothing is sent but the frames that the link gives.
+  claim before Connection.send(_, bytes) {
+    last Link.next_frame returned some(due) and bytes == due.encode()
+  }
+
+  claim if succeeds and old link.incoming.unlogged.is_empty() { not link.incoming.is_full() }
+
   while link.next_frame(Clock.monotonic()) is some(frame) { connection.send(frame.encode()) }
   connection.flush()
 }
