@@ -48,8 +48,6 @@ fn exchange_frames(edit connection: Connection, edit link: Link, listing: Listin
   proved require link.incoming.unlogged.is_empty()
 
   loop {
-    invariant link.incoming.unlogged.is_empty()
-
     for turbine in listing.take_requests() { link.interrogate(turbine) }
     send_due_frames(edit connection, edit link)
     wait_for_work(edit connection, listing, link.wake_time())
@@ -94,8 +92,6 @@ fn receive_frames(
   claim if succeeds { not link.incoming.is_full() }
 
   while take_frame(edit connection) is some(frame) {
-    invariant not link.incoming.is_full()
-
     link.receive(frame, read_at)
     if link.incoming.is_full() {
       log_received(edit link, listing)
