@@ -3,7 +3,7 @@
 ## Open questions about the spec
 - **Which side connects?** In IEC 60870-5-104 the controlling station usually dials. SPEC.md has the turbines dial and the server start data transfer, so this server listens and is the controlling station. A controller has to be set up to connect out.
 - **May an event be logged twice?** If a link breaks after an event is logged and before the turbine gets the acknowledgment, the turbine may send it again. The protocol can't tell that from a new event, so both are logged. A repeat seemed safer than a loss.
-- **How long is the log kept?** SPEC.md doesn't say, so nothing is ever removed.
+- **How long is the log kept?** SPEC.md doesn't say, so nothing is ever removed. Once the disk is full, each link closes at its next event, which isn't acknowledged.
 
 ## Rules that must always hold
 1. An event that the server has acknowledged is in the log, and stays there, even if the power fails.
@@ -11,4 +11,19 @@
 3. The server never takes in more data frames than the receive window allows before it acknowledges them, even when sequence numbers wrap around.
 4. A frame that's out of sequence closes its link, and is neither logged nor acknowledged.
 5. A link closes when an acknowledgment, a test reply or the start's confirmation is overdue. A turbine that answers in time keeps its link.
-6. One turbine's bad link never closes or holds up another's.
+6. One turbine's bad link never closes another's.
+
+## Other rules
+- A link begins with STARTDT, and then an interrogation to the broadcast address. A turbine that ignores broadcasts can't be listed or asked until it has sent something.
+- A link also closes after a malformed frame, a numbered frame before the start is confirmed, an acknowledgment that goes back or runs ahead, a STARTDT request or any STOPDT from the turbine, or a failure to write the log. A stray test reply or start confirmation is ignored.
+- A link closes if the turbine stalls for t1 partway through a frame, or stops reading for t1.
+- Before a link closes, even at a shutdown, the server acknowledges what it has logged, if the connection still works.
+- While a link waits for the disk, or for its turbine to read, it handles no frames or timers. So its acknowledgment, test reply or closing can be late. A reply that has arrived by the end of that wait counts as in time.
+- Only a test reply answers a test. Any whole frame restarts t3.
+- A timer may be anything over 0s and up to 48h.
+- An ASDU whose size doesn't match its header is logged and acknowledged, and shown without `events`. Closing the link would only make the turbine send it again.
+- A kind or a cause that has no name here is shown as its number, and a float that isn't finite as "NaN", "Infinity" or "-Infinity".
+- An event's `time` is the turbine's own, with no zone, in the years 2000 to 2099. One that doesn't exist is left out, and the event is flagged `time_invalid`.
+- An interrogation waits while the send window is full, and a repeat of one that's waiting is sent once. It's dropped if its link closes first. Once it's acknowledged, there's no time limit on the answer.
+- A turbine that's on several links, as after it reconnects, is listed and asked on each.
+- A link closes once it has spoken for more than 1,024 turbines.

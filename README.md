@@ -1,3 +1,68 @@
 # Turbine event substation link
 
-A server that receives wind turbines' events over IEC 60870-5-104, and logs them for operators.
+A server that receives wind turbines' events over IEC 60870-5-104, and logs them on disk for operators. Turbines connect to it. It starts data transfer, asks for their current state, and acknowledges each event only once it's logged. A link closes if a reply is overdue or a frame is out of sequence, and the others carry on.
+
+## Running it
+
+    stet build
+    export TOKEN=$(od -An -N16 -tx1 /dev/urandom | tr -d ' ')
+    OPERATOR_TOKENS=ann:$TOKEN tmp/main --listen 127.0.0.1:2404 --http 127.0.0.1:8080 &
+
+OPERATOR_TOKENS is a comma-separated list of `name:token` pairs. The log is kept in the folder that `--data` names, or in ./data. Why each link closed goes to standard error.
+
+| Option | Default | What it sets |
+|-|-|-|
+| `-k`, `--send-window` | 12 | The most data frames to send without an acknowledgment, from 1 to 32,767 |
+| `-w`, `--receive-window` | 8 | The most data frames to receive before acknowledging them, from 1 to 32,767. Keep it below the turbines' own k |
+| `--t1` | 15s | How long a turbine has to acknowledge a frame, answer a test or confirm the start |
+| `--t2` | 10s | How long an acknowledgment waits for the window to fill. It has to be shorter than t1 |
+| `--t3` | 20s | How long a link may be quiet before it's tested |
+
+To play turbine 7 in bash, confirm the start and report 1500.5 at point 100:
+
+    exec 3<> /dev/tcp/127.0.0.1/2404
+    printf '\x68\x04\x0b\0\0\0' >&3
+    printf '\x68\x12\0\0\0\0\x0d\x01\x03\0\x07\0\x64\0\0\0\x90\xbb\x44\0' >&3
+
+Then, within 15 seconds, since this turbine never acknowledges anything:
+
+    curl -s -H "Authorization: Bearer $TOKEN" localhost:8080/turbines
+    curl -s -H "Authorization: Bearer $TOKEN" -X POST localhost:8080/turbines/7/interrogation
+    curl -s -H "Authorization: Bearer $TOKEN" 'localhost:8080/events?turbine=7'
+
+## For operators
+A turbine's number is its common address, from 1 to 65,534. The server learns it from what a link carries, so there's no list to keep, and a gateway can speak for several turbines.
+
+| Route | What it does |
+|-|-|
+| `GET /turbines` | Lists the connected turbines, each with its link's IP address |
+| `POST /turbines/7/interrogation` | Asks turbine 7 for its current state. It replies 202 with `{"after":41}`, and the turbine's answer follows that entry in the log. It's 404 if the turbine isn't connected |
+| `GET /events?turbine=7&after=41&limit=100` | Lists the log, oldest first, and up to 1,000 entries at a time. Each parameter is optional. To read on, pass the reply's `next` as `after` |
+
+An entry is one data frame's contents (an ASDU), with its events decoded and its exact bytes in hex:
+
+    {"id":1,"logged_at":"2027-01-06T09:30:15.250Z","peer":"127.0.0.1","turbine":7,
+     "kind":"float","cause":"spontaneous","is_negative":false,"is_test":false,
+     "events":[{"point":100,"value":1500.5,"flags":[]}],"asdu":"0d01030007006400000090bb4400"}
+
+A shutdown is usually a single or double point, and power a float or a scaled value. The turbine's own point list says which point means what.
+
+## What's implemented
+- Data (I), acknowledgment (S) and control (U) frames, with STARTDT and with TESTFR in both directions.
+- Single and double points, step positions, bitstrings, normalized, scaled and float values, and counters, each with its quality flags and with or without a CP56Time2a time (types 1 to 15 odd, and 30 to 37).
+- End of initialization (70) and station interrogation (100).
+
+**Left out:** STOPDT, commands and set points, clock synchronization, counter and group interrogation, file transfer and redundancy groups. Other types of ASDU, such as protection events, are logged and acknowledged but not decoded. There's no TLS or IEC 62351, so anyone who can reach the turbines' port can pose as any turbine. Keep both ports on a trusted network.
+
+## What's proved, and what's only tested
+These are proved for every window size and count of frames, and so across wraparound:
+- No frame acknowledges an ASDU until a write of that ASDU to the log has succeeded. That the write stores it, and that it survives a crash, a power failure or a disk fault, is only tested.
+- The data frames that are sent and not acknowledged never exceed the send window, and an acknowledgment frees just the frames that it means.
+- The data frames that are taken in and not acknowledged never exceed the receive window.
+- A numbered frame is accepted exactly when data transfer has started and its numbers are in sequence. A refused frame's ASDU is never queued for the log, or counted toward an acknowledgment.
+- The check for overdue replies fails exactly when a data frame, a test or the start has gone t1 without its reply. Only that reply ends the wait, and the time that a link asks to be woken is never after a deadline.
+- A frame's bytes read back as that frame. That they're the standard's bytes is only tested.
+
+That no entry is ever changed or removed is checked on every write.
+
+The rest is only tested. That includes that a refused frame or an overdue reply then closes its link and no other, that the options reach the links, t2 and t3, decoding, and the operators' routes. The tests' turbines were written from the same knowledge of the standard as the server, and it hasn't met a real controller.
