@@ -116,14 +116,16 @@ pub fn Link.receive(edit self, frame: Frame, now: MonotonicTime) fails Fault {
   }
 
   @last_heard_at = now
+  @receive_header(frame)
+  if frame is :data(number, _, payload) {
+    @incoming.accept(number, payload, now) catch e { fail Fault.out_of_sequence(e.expected, e.got) }
+  }
+}
+
+// Handles all of a frame but its ASDU and that ASDU's number.
+fn Link.receive_header(edit self, frame: Frame) fails Fault {
   match frame {
-    :data(number, expects, payload) => {
-      @receive_acknowledgment(expects)
-      @incoming.accept(number, payload, now) catch e {
-        fail Fault.out_of_sequence(e.expected, e.got)
-      }
-    }
-    :acknowledgment(expects) => @receive_acknowledgment(expects)
+    :data(_, expects, _) | :acknowledgment(expects) => @receive_acknowledgment(expects)
     :control(control) => @receive_control(control)
   }
 }
@@ -231,6 +233,12 @@ spec fn Link.is_overdue(self, now: MonotonicTime) -> Bool {
     or any sent_at in @outgoing.sent_at { now >= sent_at + timeout }
 }
 
+pub fn Link.has_overdue_reply(self, now: MonotonicTime) -> Bool {
+  claim result == @is_overdue(now)
+
+  @first_deadline() is some((deadline, _)) and now >= deadline
+}
+
 // Fails if the turbine has had its time to reply to something, and hasn't.
 pub fn Link.check_replies(self, now: MonotonicTime) fails Fault {
   claim fails == @is_overdue(now)
@@ -273,4 +281,20 @@ fn Link.acknowledgment_time(self) -> MonotonicTime? {
 fn Link.test_time(self) -> MonotonicTime? {
   if @test_sent_at is not none { return none }
   @last_heard_at + @settings.test_after
+}
+
+// ## Looking ahead
+
+// Finds the replies in input that a link hasn't handled yet. Its copy of the link takes no events,
+// so it never has to wait for the log.
+pub type Lookahead { pub readonly link: Link, bytes_scanned: Size = 0 }
+
+pub fn Lookahead.new(link: Link) -> Lookahead { Lookahead { link } }
+
+// Give this all of the unhandled input each time that more arrives.
+pub fn Lookahead.scan(edit self, input: [u8]) {
+  while frames.parse(input[@bytes_scanned..]) is :whole(frame, size) {
+    @link.receive_header(frame) catch _ {}  // The real link will refuse it when its turn comes.
+    @bytes_scanned += size
+  }
 }

@@ -322,6 +322,62 @@ test "a reply that arrives in time counts, even if the server is waiting for the
   })
 }
 
+type Awaited = acknowledgment | test_reply
+
+// Opens a link whose turbine has just been sent something that it has to reply to. Returns how many
+// data frames the turbine has acknowledged.
+fn open_link_awaiting(name: Str, awaited: Awaited) -> Int {
+  connect(name)
+  expect send(name, start_confirmation) == data(0, 0, interrogate_all)
+  if awaited is :acknowledgment { return 0 }
+  expect send(name, acknowledgment(1), 1h) == test_request
+  1
+}
+
+// An ASDU of 249 bytes from turbine 7, with 48 readings.
+fn largest_event(point: Int) -> Text { "0db003000700{point.hex(2)}0000{"0090bb4400".repeat(48)}" }
+
+test "a reply that arrives in time counts, even behind a burst of the largest frames" {
+  (awaited, count, reply) = each(
+    (Awaited.acknowledgment, 20, acknowledgment(1)),
+    (Awaited.acknowledgment, 200, acknowledgment(1)),
+    (Awaited.acknowledgment, 20, ""),  // The event that follows the burst is the only reply.
+    (Awaited.test_reply, 20, test_reply),
+  )
+
+  with_server(["-w", "{count + 2}"], () => {
+    received = open_link_awaiting("a", awaited)
+    wait(14s)
+    set_disk_fault(:slow(3s))
+    expect send("a", data(0, received, largest_event(0)), 100ms) == ""
+    set_disk_fault(:ok)
+
+    burst = List.filled_by(count, i => data(i + 1, received, largest_event(i + 1))).join(" ")
+    last = data(count + 1, 1, largest_event(count + 1))
+    expect send("a", "{burst} {reply} {last}", 10s) == acknowledgment(count + 2)
+    expect send("a", test_request) == test_reply
+    expect logged() == List.filled_by(count + 2, largest_event)
+  })
+}
+
+test "a bad frame closes its link, even if a reply is found behind it" {
+  (bad_frame, reason) = each(
+    (data(2, 0, event(7, 2)), "frame 2 arrived in place of frame 1"),
+    (acknowledgment(2), "the acknowledgment 2 was out of sequence"),
+    ("68 01", "an acknowledgment was overdue"),  // No frame can be read after a malformed one.
+  )
+
+  with_server([], () => {
+    _ = open_link_awaiting("a", :acknowledgment)
+    since = checkpoint()
+    wait(14s)
+    set_disk_fault(:slow(3s))
+    expect send("a", data(0, 0, event(7, 0)), 100ms) == ""
+    expect send("a", "{bad_frame} {events(7, 1, 2)}", 10s) == "{acknowledgment(1)} closed"
+    expect since.was_logged(reason) and logged() == [event(7, 0)]
+  })
+}
+
 test "an acknowledgment waits for a slow disk, even past t2, and other links don't" {
   with_server(["-w", "1", "--t2", "1s"], () => {
     open_link("a")

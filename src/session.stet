@@ -5,7 +5,11 @@ import server/listener { Connection }
 import ./directory { Listing, TooManyTurbines }
 import ./event_log
 import ./frames { Frame }
-import ./link { Fault, Link, Settings }
+import ./link { Fault, Link, Lookahead, Settings }
+
+// This holds the largest window of the largest frames, so a turbine that keeps to its own window
+// can't have more events than this ahead of a reply.
+const max_lookahead_bytes = 8 << 20
 
 pub fn listener_options(settings: Settings) -> listener.Options {
   listener.Options {
@@ -55,6 +59,7 @@ fn exchange_frames(edit connection: Connection, edit link: Link, listing: Listin
     // Replies are judged as of this read, and only after its frames are handled. Otherwise one that
     // arrived in time, while the server was waiting for the disk, would count as overdue.
     read_at = Clock.monotonic()
+    read_ahead_for_replies(edit connection, link, read_at)
     receive_frames(edit connection, edit link, listing, read_at) catch Fault(fault) {
       log_received(edit link, listing)  // The frames before the bad one were in order.
       fail fault
@@ -78,6 +83,26 @@ fn wait_for_work(edit connection: Connection, listing: Listing, until: Monotonic
       connection.wait_for_more_input_or(listing.notify(), timeout, () => listing.has_requests())
     if result is not :input { return }
   }
+}
+
+// A reply that seems overdue may have arrived behind more events than one read takes. This reads
+// on until it's in the buffer. If it hasn't arrived, this fails without waiting to log those
+// events, so a turbine can't put off its link's closing by sending more.
+fn read_ahead_for_replies(edit connection: Connection, link: Link, now: MonotonicTime) {
+  if not link.has_overdue_reply(now) { return }
+
+  var ahead = Lookahead(link)
+  ahead.scan(connection.buffered())
+  while ahead.link.has_overdue_reply(now) and can_read_ahead(connection) {
+    connection.fill_buffer()
+    ahead.scan(connection.buffered())
+  }
+
+  ahead.link.check_replies(now)
+}
+
+fn can_read_ahead(connection: Connection) -> Bool {
+  connection.buffered_size() < max_lookahead_bytes and Net.peek(connection.socket) is :has_input
 }
 
 // Handles each whole frame that has arrived.

@@ -6,6 +6,7 @@ The test runner sets PROGRAM and PORT. The turbines here share no code with the 
 import http.client
 import json
 import os
+import signal
 import socket
 import struct
 import subprocess
@@ -58,7 +59,7 @@ class Operator:
 class Link:
     """A turbine's end of a link, once data transfer has started."""
 
-    def __init__(self):
+    def __init__(self, acknowledges=True):
         self.socket = socket.create_connection(("127.0.0.1", TURBINE_PORT), timeout=60)
         self.socket.setsockopt(socket.IPPROTO_TCP, socket.TCP_NODELAY, 1)
         self.input = self.socket.makefile("rb")
@@ -66,7 +67,8 @@ class Link:
         assert self.read() == b"\x07\0\0\0"
         self.write([b"\x0b\0\0\0"])
         self.expect_interrogation(0xFFFF)
-        self.acknowledge()
+        if acknowledges:
+            self.acknowledge()
 
     def read(self):
         head = self.input.read(2)
@@ -171,8 +173,22 @@ def a_silent_link_closes():
         assert time.monotonic() - began >= 3
 
 
+def a_reply_behind_a_burst_counts():
+    with server("burst", "-w", "200", "--t1", "3s", "--t2", "2s") as process:
+        link = Link(acknowledges=False)
+        burst = [largest_asdu(1, i) for i in range(200)]
+        process.send_signal(signal.SIGSTOP)  # So it reads none of this until after the deadline.
+        link.write(numbers(i, 0) + asdu for i, asdu in enumerate(burst))
+        link.acknowledge()
+        time.sleep(3.5)
+        process.send_signal(signal.SIGCONT)
+        assert link.read() == acknowledgment(200)
+        link.expect_nothing_but_a_test_reply()
+        assert Operator().logged(1) == burst
+
+
 for check in [a_farm_loses_nothing_in_a_kill, the_largest_receive_window_wraps,
-              the_largest_send_window_wraps, a_silent_link_closes]:
+              the_largest_send_window_wraps, a_silent_link_closes, a_reply_behind_a_burst_counts]:
     began = time.monotonic()
     check()
     print(f"{check.__name__}: {time.monotonic() - began:.1f} s")
