@@ -378,6 +378,46 @@ test "a bad frame closes its link, even if a reply is found behind it" {
   })
 }
 
+// Sends a frame every 50 ms or so, until the link closes.
+fn send_until_closed(name: Str, frame: fn(Int) -> Text) {
+  for i in 0..200 {
+    if send(name, frame(i), 50ms).ends_with("closed") { return }
+  }
+
+  panic("the link stayed open")
+}
+
+test "a turbine that never pauses and never replies loses its link, and no other does" {
+  (awaited, reason) = each(
+    (Awaited.acknowledgment, "an acknowledgment was overdue"),
+    (Awaited.test_reply, "a test reply was overdue"),
+  )
+
+  // On a slow disk, the next event has always arrived when a write ends.
+  sync_ms = each(0, 400)
+  with_server(["-w", "200", "--t1", "3s", "--t2", "1s"], () => {
+    received = open_link_awaiting("late", awaited)
+    since = checkpoint()
+    asked_at = since.at - 100  // `send` returns that long after the last byte arrives.
+    open_link("healthy")
+    if sync_ms > 0 { set_disk_fault(:slow(1ms * sync_ms)) }
+    send_until_closed("late", i => data(i, received, event(7, i)))
+    expect 3000 <= checkpoint().at - asked_at <= 3200 + sync_ms
+    expect since.was_logged(reason)
+    expect send("healthy", test_request) == test_reply
+  })
+}
+
+test "a turbine that never stops testing its link still has to confirm the start" {
+  with_server(["--t1", "3s", "--t2", "1s"], () => {
+    since = checkpoint()
+    connect("a")
+    send_until_closed("a", _ => test_request)
+    expect 3000 <= checkpoint().at - since.at <= 3200
+    expect since.was_logged("the start's confirmation was overdue")
+  })
+}
+
 test "an acknowledgment waits for a slow disk, even past t2, and other links don't" {
   with_server(["-w", "1", "--t2", "1s"], () => {
     open_link("a")

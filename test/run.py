@@ -12,7 +12,7 @@ import struct
 import subprocess
 import time
 from concurrent.futures import ThreadPoolExecutor
-from contextlib import contextmanager
+from contextlib import contextmanager, suppress
 
 TURBINE_PORT = int(os.environ["PORT"])
 HTTP_PORT = TURBINE_PORT + 1
@@ -187,8 +187,31 @@ def a_reply_behind_a_burst_counts():
         assert Operator().logged(1) == burst
 
 
+def a_flood_with_no_reply_closes():
+    def flood(link):
+        # These are a full circle of sequence numbers, so they can be sent over and over.
+        bodies = [numbers(i, 0) + largest_asdu(1, i) for i in range(WRAP)]
+        with suppress(ConnectionError):
+            while True:
+                link.write(bodies)
+
+    with ThreadPoolExecutor(1) as pool, server("flood", "--t1", "3s", "--t2", "2s", "--t3", "300s"):
+        healthy = Link()
+        began = time.monotonic()
+        late = Link(acknowledges=False)
+        pool.submit(flood, late)
+        with suppress(ConnectionError):
+            while late.input.read1():
+                assert time.monotonic() - began < 20, "the link stayed open"
+        assert time.monotonic() - began >= 3
+        healthy.send_in_windows([reading(2, i) for i in range(8)], 8)
+        assert "an acknowledgment was overdue" in open("flood.log").read()
+        assert Operator().call("GET", "/events?turbine=1&limit=1")["entries"]
+
+
 for check in [a_farm_loses_nothing_in_a_kill, the_largest_receive_window_wraps,
-              the_largest_send_window_wraps, a_silent_link_closes, a_reply_behind_a_burst_counts]:
+              the_largest_send_window_wraps, a_silent_link_closes, a_reply_behind_a_burst_counts,
+              a_flood_with_no_reply_closes]:
     began = time.monotonic()
     check()
     print(f"{check.__name__}: {time.monotonic() - began:.1f} s")
