@@ -4,7 +4,7 @@ import codec
 import tasks
 import server/scenarios {
   Checkpoint, TestClient, anonymous, checkpoint, close, connect_to, power_loss, run_command,
-  send_sigterm, set_disk_fault, start, wait, write_bytes,
+  send_sigterm, set_disk_fault, start, wait, write_bytes, write_bytes_until,
 }
 import ./helpers { hex }
 
@@ -204,6 +204,8 @@ test "a bad frame closes its own link, and nothing from it on is logged" {
     (data(1, 0, event(7, 1)), "the acknowledgment 0 was out of sequence"),
     ("68 01", "a frame was malformed"),
     (start_request, "an unexpected start frame arrived"),
+    ("68 04 13 00 00 00", "an unexpected stop frame arrived"),
+    ("68 04 23 00 00 00", "an unexpected stop_confirmed frame arrived"),
   )
 
   with_server(["-w", "2"], () => {
@@ -225,6 +227,13 @@ test "before data transfer starts, a turbine may test the link but not send even
     expect send("a", "{test_request} {test_request}") == "{test_reply} {test_reply}"
     expect send("a", events(7, 0, 1)) == "closed"
     expect logged() == []
+  })
+}
+
+test "a stray test reply or start confirmation is ignored" {
+  with_server(["-w", "1"], () => {
+    open_link("a")
+    expect send("a", "{test_reply} {start_confirmation} {events(7, 0, 1)}") == acknowledgment(1)
   })
 }
 
@@ -437,6 +446,74 @@ test "windows and timers that make no sense are refused" {
   })
 }
 
+// ## Turbines that stall
+
+test "a link closes t1 after its turbine stalls partway through a frame" {
+  with_server(["--t1", "12s", "--t3", "100s"], () => {
+    open_link("a")
+    since = checkpoint()
+    expect send("a", "68 04 43") == ""
+    expect_at(since, 12, "a", "closed")
+  })
+}
+
+test "a turbine hasn't stalled just because each read ends partway through a frame" {
+  with_server(["-w", "1"], () => {
+    open_link("a")
+    expect send("a", "68") == ""
+    for i in 0..4 {
+      wait(14s)
+      expect send("a", "{events(7, i, i + 1).trim_prefix("68")} 68") == acknowledgment(i + 1)
+    }
+  })
+}
+
+test "a turbine hasn't stalled if the rest of a frame arrives during a long wait for the disk" {
+  with_server(["-w", "1", "--t3", "100s"], () => {
+    open_link("a")
+    set_disk_fault(:slow(17s))
+    expect send("a", "68") == ""
+    expect send("a", "{events(7, 0, 1).trim_prefix("68")} 68") == ""
+    set_disk_fault(:ok)
+    expect send("a", events(7, 1, 2).trim_prefix("68"), 1m) == [1, 2].map(acknowledgment).join(" ")
+  })
+}
+
+// The replies to this many tests are more than the 64 KB that a scene's connection holds.
+const unread_test_count = 16_000
+
+fn send_without_reading(name: Str, text: Str) {
+  _ = write_bytes_until(name, hex(text), 0s, _ => true)
+}
+
+test "a link closes t1 after its turbine stops reading, while a healthy one carries on" {
+  with_server(["-w", "1", "--t1", "12s", "--t3", "100s"], () => {
+    open_link("deaf")
+    open_link("healthy")
+    expect send("deaf", events(7, 0, 1)) == acknowledgment(1)
+    since = checkpoint()
+    send_without_reading("deaf", test_request.repeat(unread_test_count))
+
+    wait(11.5s)
+    expect send("healthy", events(8, 0, 1)) == acknowledgment(1) and connected() == [7, 8]
+    wait(1s)
+    expect connected() == [8] and since.was_logged("its peer didn't read anything for too long")
+    expect send("deaf", "").ends_with("closed")
+    expect send("healthy", events(8, 1, 2)) == acknowledgment(2)
+  })
+}
+
+test "a reply that arrives in time counts, even if the server is waiting for the turbine to read" {
+  with_server([], () => {
+    _ = open_link_awaiting("a", :acknowledgment)
+    wait(5s)
+    send_without_reading("a", test_request.repeat(unread_test_count) + acknowledgment(1))
+    wait(12s)
+    expect write_bytes("a", [], 1s).bytes() == hex(test_reply.repeat(unread_test_count))
+    expect send("a", test_request) == test_reply
+  })
+}
+
 // ## Asking for a turbine's state
 
 fn interrogation(turbine: u8) -> Text { "64 01 06 00 {spaced([turbine])} 00 00 00 00 14" }
@@ -504,6 +581,29 @@ test "requests wait while the send window is full, and a repeated one is sent on
     expect send("gateway", acknowledgment(1)) == ""
     expect send("gateway", acknowledgment(2)) == data(3, 4, interrogation(3))
     expect send("gateway", acknowledgment(4)) == data(4, 4, interrogation(4))
+  })
+}
+
+test "a request that's waiting is dropped when its link closes" {
+  is_closed_by_turbine = each(true, false)
+  with_server(["-k", "1", "-w", "1"], () => {
+    open_link("old")
+    expect send("old", events(7, 0, 1)) == acknowledgment(1)
+    expect ask(7) == 202 and send("old", "") == data(1, 1, interrogation(7))
+    expect ask(7) == 202 and send("old", "") == ""
+
+    if is_closed_by_turbine {
+      close("old")
+    } else {
+      // This makes room in the window just as the link ends.
+      expect send("old", "{acknowledgment(2)} 68 01") == "closed"
+    }
+
+    open_link("new")
+    expect connected() == []
+    expect send("new", events(7, 0, 1)) == acknowledgment(1)
+    expect send("new", "", 10s) == ""
+    expect ask(7) == 202 and send("new", "") == data(1, 1, interrogation(7))
   })
 }
 
