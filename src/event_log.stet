@@ -27,7 +27,8 @@ pub State is store.Tables
 pub State is saved_state.Stored {
   fn rules(before: State, after: State, edit tx: saved_state.Tx) {
     entries_are_fixed = after.entries.all_old_rows(before.entries, _ => false)
-    tx.guard_rule("an entry is never changed or removed", entries_are_fixed)
+    kept_entries = tx.keeps_rule("an entry is never changed or removed", entries_are_fixed)
+    proved require kept_entries
   }
 }
 
@@ -35,12 +36,39 @@ pub const database = saved_state.Database<State>.new()
 
 // Returns once the ASDUs are safely on disk. If it fails, they may or may not have been logged.
 pub fn append(peer: Str, asdus: [Asdu]) {
+  // It makes one change to the store, in which these ASDUs are added.
   claim if succeeds { saved_state.Database.change returned _ }
+  claim saved_state.Database.change.calls.size <= 1
+  claim if succeeds {
+    any State.add(_, _, _, added) returned _ { added == asdus }
+  }
 
-  database.change(rules.no_caller(), (state, tx) => state.add(tx.now, peer, asdus))
+  database.change(rules.no_caller(), (state, tx) => {
+    // That's all that the change does, and it isn't rolled back.
+    claim state.is_extension_of(old state, peer, asdus)
+    claim tx.saves_nothing() == old tx.saves_nothing()
+
+    state.add(tx.now, peer, asdus)
+  })
+}
+
+// Whether this is the earlier log followed by these ASDUs, each once and in order.
+spec fn State.is_extension_of(self, earlier: State, peer: Str, asdus: [Asdu]) -> Bool {
+  @last_id == earlier.last_id + asdus.size and every id: EntryId {
+    if earlier.last_id < id <= @last_id {
+      earlier.entries.row(id) is none
+        and @entries.row(id) is some(entry)
+        and entry.peer == peer
+        and entry.asdu == asdus[id - earlier.last_id - 1]
+    } else {
+      identical(@entries.row(id), earlier.entries.row(id))
+    }
+  }
 }
 
 fn State.add(edit self, now: Moment, peer: Str, asdus: [Asdu]) {
+  claim @is_extension_of(old self, peer, asdus)
+
   for asdu in asdus {
     @last_id += 1
     @entries.insert(@last_id, Entry { logged_at: now, peer, asdu })

@@ -16,3 +16,24 @@ test "entries are listed in order, in pages, and by turbine" {
   expect ids(state, 1, 7, 1) == [3]
   expect ids(state, 0, 9, 10) == []
 }
+
+type Change = add | replace | remove
+
+test "the store's rule lets an entry be added, but not changed or removed" {
+  change = each(Change.all)
+  var before = State {}
+  before.add(Moment.epoch(), "10.0.0.1", [from_turbine(7)])
+
+  var after = copy before
+  entry = Entry { logged_at: Moment.epoch(), peer: "10.0.0.1", asdu: from_turbine(8) }
+  match change {
+    :add => after.entries.put(2, entry)
+    :replace => after.entries.put(1, entry)
+    :remove => after.entries.remove(1)
+  }
+
+  var tx = saved_state.fake_tx("", Moment.epoch())
+  tx.skip_proof()
+  saved_state.run_rules(before, after, edit tx)
+  expect (tx.broken_rule is none) == (change is :add)
+}
