@@ -189,6 +189,9 @@ pub fn Link.next_frame(edit self, now: MonotonicTime) -> Frame? {
     @test_sent_at == old @test_sent_at
   }
 
+  // A closed link sends nothing but an acknowledgment.
+  claim if old @phase is :closing { result is none | some(:acknowledgment(_)) }
+
   // A turbine is never left waiting on a full window once its events are logged.
   claim if result is none and @incoming.unlogged.is_empty() { not @incoming.is_full() }
 
@@ -226,7 +229,7 @@ fn Link.is_acknowledgment_due(self, now: MonotonicTime) -> Bool {
 // ## Timers
 
 // Whether something that was sent has gone without its reply for the whole timeout.
-spec fn Link.is_overdue(self, now: MonotonicTime) -> Bool {
+pub spec fn Link.is_overdue(self, now: MonotonicTime) -> Bool {
   timeout = @settings.reply_timeout
   (@phase is :starting(started_at) and now >= started_at + timeout)
     or (@test_sent_at is some(tested_at) and now >= tested_at + timeout)

@@ -18,7 +18,14 @@ import ./session
 
 // These leave no way around the claims in session.stet on what's acknowledged.
 claim never uses receive_window.ReceiveWindow.mark_logged except [session.log_received]
+claim never uses event_log.append except [session.log_received]
 claim never uses listener.Connection.send except [session.send_due_frames]
+
+// And these leave none around its claims on when a link ends.
+claim never uses session.run_round except [session.exchange_frames]
+claim never uses link.Link.receive except [session.run_round]
+claim never uses session.wait_for_work except [session.run_round]
+claim never uses listener.Connection.wait_for_more_input_or except [session.wait_for_work]
 
 type Timer = Duration where 0s < it <= 48h, "must be over 0s and at most 48h"
 

@@ -21,6 +21,12 @@ pub fn listener_options(settings: Settings) -> listener.Options {
 }
 
 pub fn run(edit connection: Connection, settings: Settings) {
+  // A link that has ended isn't resumed. It's closed, so it can only send an acknowledgment.
+  claim exchange_frames.calls.size <= 1
+  claim before send_due_frames(_, sender) {
+    if exchange_frames failed { sender.phase is :closing }
+  }
+
   peer = "{connection.address() else fail listener.EndReason.closed}"
   Log.line("link to {peer} opened")
 
@@ -51,27 +57,64 @@ pub fn send_goodbye(_socket: net.Conn, _reason: listener.EndReason) {}
 fn exchange_frames(edit connection: Connection, edit link: Link, listing: Listing) {
   proved require link.incoming.unlogged.is_empty()
 
-  loop {
-    for turbine in listing.take_requests() { link.interrogate(turbine) }
-    send_due_frames(edit connection, edit link)
-    wait_for_work(edit connection, listing, link.wake_time())
+  claim before run_round(_) { run_round never failed }
 
-    // Replies are judged as of this read, and only after its frames are handled. Otherwise one that
-    // arrived in time, while the server was waiting for the disk, would count as overdue.
-    read_at = Clock.monotonic()
-    read_ahead_for_replies(edit connection, link, read_at)
-    receive_frames(edit connection, edit link, listing, read_at) catch Fault(fault) {
-      log_received(edit link, listing)  // The frames before the bad one were in order.
-      fail fault
+  loop { run_round(edit connection, edit link, listing) }
+}
+
+// Whether the turbine has sent a frame that was refused, or missed a deadline.
+spec fn has_faulted() -> Bool {
+  take_frame failed or Link.receive failed or Link.check_replies failed
+}
+
+// Sends what's due, waits, and then handles what has arrived.
+fn run_round(edit connection: Connection, edit link: Link, listing: Listing) {
+  proved require link.incoming.unlogged.is_empty()
+
+  claim if succeeds { link.incoming.unlogged.is_empty() }
+
+  // A fault fails the round, and no frame is received or sent after it.
+  claim if succeeds { not has_faulted() }
+  claim before Link.receive(_) { not has_faulted() }
+  claim before send_due_frames(_) { not has_faulted() }
+
+  // A write that fails may have been saved, so another try could log its ASDUs twice.
+  claim if succeeds { event_log.append never failed }
+  claim before event_log.append(_) { event_log.append never failed }
+
+  // It wakes when the link asks to.
+  claim before wait_for_work(_, _, until) { last Link.wake_time returned time and until == time }
+
+  // However much arrived, the link only goes on if nothing was overdue at some time after the wait.
+  claim if succeeds {
+    after wait_for_work returned _ {
+      any Clock.monotonic returned now { not link.is_overdue(now) }
     }
-
-    log_received(edit link, listing)
-    link.check_replies(read_at)
   }
+
+  for turbine in listing.take_requests() { link.interrogate(turbine) }
+  send_due_frames(edit connection, edit link)
+  wait_for_work(edit connection, listing, link.wake_time())
+
+  // Replies are judged as of this read, and only after its frames are handled. Otherwise one that
+  // arrived in time, while the server was waiting for the disk, would count as overdue.
+  read_at = Clock.monotonic()
+  read_ahead_for_replies(edit connection, link, read_at)
+  receive_frames(edit connection, edit link, listing, read_at) catch Fault(fault) {
+    log_received(edit link, listing)  // The frames before the bad one were in order.
+    fail fault
+  }
+
+  log_received(edit link, listing)
+  link.check_replies(read_at)
 }
 
 // Waits for a whole frame or an operator's request.
 fn wait_for_work(edit connection: Connection, listing: Listing, until: MonotonicTime) {
+  claim before Connection.wait_for_more_input_or(_, _, timeout) {
+    last Clock.monotonic returned now and (timeout <= until - now or timeout <= 1ms)
+  }
+
   connection.mark_idle()
   while frames.parse(connection.buffered()) is :incomplete {
     // A busy link is never idle, so a shutdown would otherwise wait for it.
@@ -89,6 +132,9 @@ fn wait_for_work(edit connection: Connection, listing: Listing, until: Monotonic
 // on until it's in the buffer. If it hasn't arrived, this fails without waiting to log those
 // events, so a turbine can't put off its link's closing by sending more.
 fn read_ahead_for_replies(edit connection: Connection, link: Link, now: MonotonicTime) {
+  // It only blames the turbine if a reply is overdue and there's no more to read.
+  claim if fails Fault(_) { link.is_overdue(now) and last can_read_ahead returned false }
+
   if not link.has_overdue_reply(now) { return }
 
   var ahead = Lookahead(link)
@@ -115,6 +161,12 @@ fn receive_frames(
   proved require not link.incoming.is_full()
 
   claim if succeeds { not link.incoming.is_full() }
+  claim if succeeds { event_log.append never failed }
+
+  // The link is given every frame, as it arrived.
+  claim before Link.receive(_, frame) { last take_frame returned some(taken) and frame == taken }
+  claim if succeeds { take_frame.calls.size == Link.receive.calls.size + 1 }
+  claim if succeeds { last take_frame returned none }
 
   while take_frame(edit connection) is some(frame) {
     link.receive(frame, read_at)
@@ -126,6 +178,11 @@ fn receive_frames(
 }
 
 fn take_frame(edit connection: Connection) -> Frame? {
+  claim fails == (frames.parse(old connection.buffered()) is :malformed)
+  claim if frames.parse(old connection.buffered()) is :whole(frame, size) {
+    succeeds and result == frame and connection.buffered() == (old connection.buffered())[size..]
+  }
+
   match frames.parse(connection.buffered()) {
     :whole(frame, size) => {
       connection.skip(size)
@@ -143,6 +200,8 @@ fn log_received(edit link: Link, listing: Listing) {
   }
 
   claim if succeeds { link.incoming.unlogged.is_empty() }
+  claim event_log.append.calls.size <= 1
+  claim if succeeds { event_log.append never failed }
 
   if link.incoming.unlogged.is_empty() { return }
   turbines = link.incoming.unlogged.map(asdu => asdu.address())
