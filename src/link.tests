@@ -162,3 +162,47 @@ test "a busy link keeps to both windows while its numbers wrap around" {
     })
   }
 }
+
+// ## Looking ahead
+
+type Reply = acknowledgment(u8) | event(u8) | test_reply | test_request
+type Replies = List<Reply> where it.size <= 100
+
+test "a lookahead finds the replies that the link will, however its input is split" (
+  replies: Replies,
+  read_sizes: List<u8>,
+) {
+  // The link is waiting for a test reply, and for four frames that were sent at different times.
+  var trial = Trial(4, 100)
+  for turbine in 1..=3 {
+    trial.now += 8s
+    trial.take_step(:ask(u8(turbine)))
+  }
+
+  expect trial.tested_at is not none and trial.request_times.size == 4
+  var ahead = Lookahead(trial.link), input = List<u8>(), expects = 0
+  for reply in replies {
+    if reply is :acknowledgment(count) | :event(count) { expects = min(expects + count % 3, 4) }
+    frame: Frame = match reply {
+      :acknowledgment(_) => :acknowledgment(expects)
+      :event(_) => :data(trial.link.incoming.received(), expects, event)
+      :test_reply => :control(:test_reply)
+      :test_request => :control(:test_request)
+    }
+
+    trial.send(frame)
+    input.append(frame.encode())
+  }
+
+  var size = 0
+  for read_size in read_sizes {
+    size += read_size % 16
+    ahead.scan(input.first_items(size))
+  }
+
+  ahead.scan(input)
+  for seconds in -10..=15 {
+    now = trial.now + 1s * seconds
+    expect ahead.link.has_overdue_reply(now) == trial.link.has_overdue_reply(now)
+  }
+}
