@@ -115,6 +115,12 @@ pub fn Link.receive(edit self, frame: Frame, now: MonotonicTime) fails Fault {
     :control(_) => @outgoing == old @outgoing
   }
 
+  // Any frame restarts t3, and an accepted ASDU's t2 starts now.
+  claim @last_heard_at == now
+  claim if succeeds and frame is :data(_, _, _) {
+    @incoming.received_at == old @incoming.received_at + [now]
+  }
+
   @last_heard_at = now
   @receive_header(frame)
   if frame is :data(number, _, payload) {
@@ -189,6 +195,13 @@ pub fn Link.next_frame(edit self, now: MonotonicTime) -> Frame? {
     @test_sent_at == old @test_sent_at
   }
 
+  // A link is tested once it has been quiet for t3, and no sooner.
+  claim if result is some(:control(:test_request)) { (old self).needs_test(now) }
+  claim if result is none and @phase is not :closing { not @needs_test(now) }
+
+  // Once its events are logged, none is left unacknowledged after t2.
+  claim if result is none and @incoming.unlogged.is_empty() { not @needs_acknowledgment(now) }
+
   // A closed link sends nothing but an acknowledgment.
   claim if old @phase is :closing { result is none | some(:acknowledgment(_)) }
 
@@ -236,6 +249,14 @@ pub spec fn Link.is_overdue(self, now: MonotonicTime) -> Bool {
     or any sent_at in @outgoing.sent_at { now >= sent_at + timeout }
 }
 
+spec fn Link.needs_acknowledgment(self, now: MonotonicTime) -> Bool {
+  any received_at in @incoming.received_at { now >= received_at + @settings.acknowledge_within }
+}
+
+spec fn Link.needs_test(self, now: MonotonicTime) -> Bool {
+  @test_sent_at is none and now >= @last_heard_at + @settings.test_after
+}
+
 pub fn Link.has_overdue_reply(self, now: MonotonicTime) -> Bool {
   claim result == @is_overdue(now)
 
@@ -253,7 +274,9 @@ pub fn Link.check_replies(self, now: MonotonicTime) fails Fault {
 pub fn Link.wake_time(self) -> MonotonicTime {
   // A session that sleeps until then doesn't sleep through a deadline.
   claim every now: MonotonicTime {
-    if now < result { not @is_overdue(now) }
+    if now < result {
+      not (@is_overdue(now) or @needs_acknowledgment(now) or @needs_test(now))
+    }
   }
 
   var time = MonotonicTime.distant_future()

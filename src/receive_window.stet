@@ -58,6 +58,7 @@ pub fn ReceiveWindow.mark_logged(edit self) {
 pub fn ReceiveWindow.acknowledge(edit self) -> Sequence {
   claim result == @logged % 32_768
   claim @acknowledged == @logged and @logged == old @logged and @unlogged == old @unlogged
+  claim @received_at == (old @received_at)[@logged - old @acknowledged..]
 
   @received_at.remove_range(0, @logged - @acknowledged)
   @acknowledged = @logged
