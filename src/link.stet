@@ -57,6 +57,20 @@ pub type Link {
 }
   // The windows, which prove their own limits, are the sizes that the user set.
   claim @incoming.limit == @settings.receive_window and @outgoing.limit == @settings.send_window
+  claim every method { @settings == old @settings }
+
+  // Only a frame starts or ends a wait for a reply. Closing gives up on the start.
+  claim every method except [
+    receive,
+    receive_header,
+    receive_acknowledgment,
+    receive_control,
+    next_frame,
+  ] {
+    @outgoing == old @outgoing
+      and @test_sent_at == old @test_sent_at
+      and (@phase == old @phase or @phase is :closing)
+  }
 
 pub fn Link.new(settings: Settings, now: MonotonicTime) -> Link {
   claim result.settings == settings and not result.incoming.is_full()
