@@ -55,14 +55,30 @@ A shutdown is usually a single or double point, and power a float or a scaled va
 **Left out:** STOPDT, commands and set points, clock synchronization, counter and group interrogation, file transfer and redundancy groups. Other types of ASDU, such as protection events, are logged and acknowledged but not decoded. There's no TLS or IEC 62351, so anyone who can reach the turbines' port can pose as any turbine. Keep both ports on a trusted network.
 
 ## What's proved, and what's only tested
-These are proved for every window size and count of frames, and so across wraparound:
-- No frame acknowledges an ASDU until a write of that ASDU to the log has succeeded. That the write stores it, and that it survives a crash, a power failure or a disk fault, is only tested.
+These are proved for every window size and count of frames, and so across wraparound. Each says where its proof stops. They all take the word of Stet's own libraries, such as its store and its listener.
+
+**The log**
+- No frame acknowledges an ASDU until a write of that ASDU to the log has succeeded.
+- A write is one change to the store, which adds just its ASDUs to the end of the log, each once and in order. A link never tries a failed write again. That the store keeps a change through a crash, a power failure or a disk fault is only tested.
+- No change to the store alters or removes an entry. That's also checked on every write.
+
+**Windows and sequence numbers**
 - The data frames that are sent and not acknowledged never exceed the send window, and an acknowledgment frees just the frames that it means.
-- The data frames that are taken in and not acknowledged never exceed the receive window.
+- The data frames that are taken in and not acknowledged never exceed the receive window. Any others that a turbine sends wait their turn in a buffer.
 - A numbered frame is accepted exactly when data transfer has started and its numbers are in sequence. A refused frame's ASDU is never queued for the log, or counted toward an acknowledgment.
-- The check for overdue replies fails exactly when a data frame, a test or the start has gone t1 without its reply. Only that reply ends the wait, and the time that a link asks to be woken is never after a deadline.
 - A frame's bytes read back as that frame. That they're the standard's bytes is only tested.
 
-That no entry is ever changed or removed is checked on every write.
+**Timers and closing.** A link works in rounds: it sends what's due, waits, and handles what has arrived.
+- The check for overdue replies fails exactly when a data frame, a test or the start has gone t1 without its reply. On an open link, only that reply ends the wait.
+- However much a turbine sends, its link only gets another round if no reply was overdue at some time after this round's wait.
+- After a malformed frame, a refused one or an overdue reply, a link takes in no more frames, has no more rounds, and sends nothing but an acknowledgment. That its socket then closes is only tested.
+- Whenever an open link sends what's due, that includes a test if it has been quiet for t3 and has no test waiting, and never sooner. If its events are all logged, it also acknowledges any that have waited t2.
+- A link never asks to wait for input beyond t1, t2 or t3, except for a millisecond at a time to look at its socket. How long a round really takes isn't proved, and a slow disk makes it late.
 
-The rest is only tested. That includes that a refused frame or an overdue reply then closes its link and no other, that the options reach the links, t2 and t3, decoding, and the operators' routes. The tests' turbines were written from the same knowledge of the standard as the server, and it hasn't met a real controller.
+The rest is only tested:
+- That a turbine which answers in time keeps its link. The check is proved, but finding a reply that's queued behind other frames isn't.
+- That a bad link closes no other.
+- That a link closes if its turbine stops reading or stalls partway through a frame, and that its waiting interrogations are dropped when it closes.
+- That the options reach the links, shutting down, decoding, and the operators' routes.
+
+The tests' turbines were written from the same knowledge of the standard as the server, and it hasn't met a real controller.
