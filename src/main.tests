@@ -634,6 +634,60 @@ test "a link may speak for 1,024 turbines, and closes after one more" {
   })
 }
 
+// ## Backlogs
+
+// Opens a link whose turbine sends this many events at once, on a disk that's this slow. Returns
+// the moment just before it sends them. It hasn't acknowledged the server's first data frame.
+fn send_backlog(name: Str, count: Size, write_time: Duration) -> Checkpoint {
+  _ = open_link_awaiting(name, :acknowledgment)
+  set_disk_fault(:slow(write_time))
+  since = checkpoint()
+  send_without_reading(name, List.filled_by(count, i => data(i, 0, event(7, i))).join(" "))
+  since
+}
+
+// Returns all that the server sends, until it has sent `ending` or closed the link.
+fn read_through(name: Str, ending: Str) -> Text {
+  reply = write_bytes_until(name, [], 1h, so_far => spaced(so_far.bytes()).contains(ending))
+  "{spaced(reply.bytes())}{if reply.is_closed() { " closed" } else { "" }}"
+}
+
+fn acknowledgments_through(count: Size) -> Text {
+  List.filled_by(count, i => acknowledgment(i + 1)).join(" ")
+}
+
+test "a link whose reply is overdue closes, even with a backlog left to log" {
+  with_server(["-w", "1"], () => {
+    since = send_backlog("a", 12, 2s)
+    expect read_through("a", "closed") == "{acknowledgments_through(8)} closed"
+    expect since.was_logged("an acknowledgment was overdue")
+  })
+}
+
+test "a shutdown during a backlog acknowledges all that has been logged" {
+  with_server(["-w", "1"], () => {
+    since = send_backlog("a", 12, 1s)
+    wait(1.5s)
+    send_sigterm()
+    expect read_through("a", "closed") == "{acknowledgments_through(2)} closed"
+    expect since.exit_codes() == [0]
+
+    set_disk_fault(:ok)
+    start([])
+    expect logged() == [event(7, 0), event(7, 1)]
+  })
+}
+
+test "an operator's request doesn't wait for the rest of a backlog" {
+  with_server(["-w", "1"], () => {
+    _ = send_backlog("a", 12, 1s)
+    wait(1.5s)
+    expect ask(7) == 202
+    expect read_through("a", interrogation(7))
+      == "{acknowledgments_through(2)} {data(1, 2, interrogation(7))}"
+  })
+}
+
 // ## Races and failures
 
 fn logged_from(turbine: u8) -> List<Text> { logged().filter(asdu => hex(asdu)[4] == turbine) }
