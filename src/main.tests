@@ -642,7 +642,7 @@ fn send_backlog(name: Str, count: Size, write_time: Duration) -> Checkpoint {
   _ = open_link_awaiting(name, :acknowledgment)
   set_disk_fault(:slow(write_time))
   since = checkpoint()
-  send_without_reading(name, List.filled_by(count, i => data(i, 0, event(7, i))).join(" "))
+  send_without_reading(name, List.filled_by(count, i => data(i, 0, event(7, i % 256))).join(" "))
   since
 }
 
@@ -652,14 +652,15 @@ fn read_through(name: Str, ending: Str) -> Text {
   "{spaced(reply.bytes())}{if reply.is_closed() { " closed" } else { "" }}"
 }
 
-fn acknowledgments_through(count: Size) -> Text {
-  List.filled_by(count, i => acknowledgment(i + 1)).join(" ")
+// The acknowledgments of this many full windows.
+fn acknowledgments(count: Size, window: Size = 1) -> Text {
+  List.filled_by(count, i => acknowledgment((i + 1) * window)).join(" ")
 }
 
 test "a link whose reply is overdue closes, even with a backlog left to log" {
   with_server(["-w", "1"], () => {
     since = send_backlog("a", 12, 2s)
-    expect read_through("a", "closed") == "{acknowledgments_through(8)} closed"
+    expect read_through("a", "closed") == "{acknowledgments(8)} closed"
     expect since.was_logged("an acknowledgment was overdue")
   })
 }
@@ -669,7 +670,7 @@ test "a shutdown during a backlog acknowledges all that has been logged" {
     since = send_backlog("a", 12, 1s)
     wait(1.5s)
     send_sigterm()
-    expect read_through("a", "closed") == "{acknowledgments_through(2)} closed"
+    expect read_through("a", "closed") == "{acknowledgments(2)} closed"
     expect since.exit_codes() == [0]
 
     set_disk_fault(:ok)
@@ -684,7 +685,43 @@ test "an operator's request doesn't wait for the rest of a backlog" {
     wait(1.5s)
     expect ask(7) == 202
     expect read_through("a", interrogation(7))
-      == "{acknowledgments_through(2)} {data(1, 2, interrogation(7))}"
+      == "{acknowledgments(2)} {data(1, 2, interrogation(7))}"
+  })
+}
+
+type Interruption = deadline | shutdown | request
+type SmallWindow = Int where 1 <= it <= 8
+type WriteMs = Int where 200 <= it <= 1_400
+type PauseMs = Int where 100 <= it <= 2_000
+
+test "however long a backlog is, nothing else waits for more than the write that's under way" (
+  interruption: Interruption,
+  window: SmallWindow,
+  write_ms: WriteMs,
+  pause_ms: PauseMs,
+) {
+  with_server(["-w", "{window}", "--t1", "5s", "--t2", "1s"], () => {
+    since = send_backlog("a", window * (5_000 / write_ms + 4), 1ms * write_ms)
+    wait(1ms * (write_ms + pause_ms))  // The first write makes the turbine known.
+    if interruption is :request { expect ask(7) == 202 }
+    at_ms = if interruption is :deadline { 5_000 } else { checkpoint().at - since.at }
+    if interruption is :shutdown { send_sigterm() }
+
+    sent = read_through("a", interrogation(7))
+    writes = sent.count("68 04 01 00")
+    expect 1 <= writes <= at_ms / write_ms + 1
+    ending = if interruption is :request {
+      data(1, writes * window, interrogation(7))
+    } else {
+      "closed"
+    }
+
+    expect sent == "{acknowledgments(writes, window)} {ending}"
+    if interruption is :request { return }
+
+    set_disk_fault(:ok)
+    if interruption is :shutdown { start([]) }
+    expect logged().size == writes * window
   })
 }
 

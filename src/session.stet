@@ -67,6 +67,10 @@ spec fn has_faulted() -> Bool {
   take_frame failed or Link.receive failed or Link.check_replies failed
 }
 
+spec fn has_checked_for_interruptions() -> Bool {
+  listener.is_draining returned false and Listing.take_requests called
+}
+
 // Sends what's due, waits, and then handles what has arrived.
 fn run_round(edit connection: Connection, edit link: Link, listing: Listing) {
   proved require link.incoming.unlogged.is_empty()
@@ -81,6 +85,12 @@ fn run_round(edit connection: Connection, edit link: Link, listing: Listing) {
   // A write that fails may have been saved, so another try could log its ASDUs twice.
   claim if succeeds { event_log.append never failed }
   claim before event_log.append(_) { event_log.append never failed }
+
+  // However many writes a link has to make, it looks for a shutdown and requests before each one.
+  claim before event_log.append(_) {
+    has_checked_for_interruptions()
+      and after event_log.append returned _ { has_checked_for_interruptions() }
+  }
 
   // It wakes when the link asks to.
   claim before wait_for_work(_, _, until) { last Link.wake_time returned time and until == time }
