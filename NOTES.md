@@ -17,8 +17,8 @@
 - A link begins with STARTDT, and then an interrogation to the broadcast address. A turbine that ignores broadcasts can't be listed or asked until it has sent something.
 - A link also closes after a malformed frame, a numbered frame before the start is confirmed, an acknowledgment that goes back or runs ahead, a STARTDT request or any STOPDT from the turbine, or a failure to write the log. A stray test reply or start confirmation is ignored.
 - A link closes if the turbine stalls for t1 partway through a frame, or stops reading for t1.
-- Before a link closes, even at a shutdown, the server acknowledges what it has logged, if the connection still works.
-- While a link waits for the disk, or for its turbine to read, it handles no frames or timers. So its acknowledgment, test reply or closing can be late. A reply that has reached this machine by the end of that wait counts as in time, even behind other frames, up to 8 MiB of them. If it hasn't, the link closes without logging or acknowledging those frames.
+- Before a link closes, even at a shutdown, the server acknowledges what it has logged, if the connection still works. A shutdown lets the write that's under way finish, and leaves any backlog unlogged and unacknowledged. A write that outlasts the shutdown's 8 s or so may be logged and not acknowledged.
+- While a link waits for the disk, or for its turbine to read, it handles no frames or timers. So its acknowledgment, test reply, interrogation or closing can be late, but a backlog of events only delays an interrogation or an overdue link's closing by one write. A reply that has reached this machine by the end of that wait counts as in time, even behind other frames, up to 8 MiB of them. If it hasn't, the link closes without logging or acknowledging those frames.
 - Only a test reply answers a test. Any whole frame restarts t3.
 - A timer may be anything over 0s and up to 48h.
 - An ASDU whose size doesn't match its header is logged and acknowledged, and shown without `events`. Closing the link would only make the turbine send it again.

@@ -284,6 +284,18 @@ pub fn Link.check_replies(self, now: MonotonicTime) fails Fault {
   if @first_deadline() is some((deadline, fault)) and now >= deadline { fail fault }
 }
 
+// The soonest that a reply can be overdue, even one to a frame that hasn't been sent yet.
+pub fn Link.next_deadline(self, now: MonotonicTime) -> MonotonicTime {
+  claim result <= now + @settings.reply_timeout
+  claim every time: MonotonicTime {
+    if time < result { not @is_overdue(time) }
+  }
+
+  for_new_frame = now + @settings.reply_timeout
+  (deadline, _) = @first_deadline() else return for_new_frame
+  min(deadline, for_new_frame)
+}
+
 // When the link next needs attention, if nothing arrives first.
 pub fn Link.wake_time(self) -> MonotonicTime {
   // A session that sleeps until then doesn't sleep through a deadline.

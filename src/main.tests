@@ -689,6 +689,24 @@ test "an operator's request doesn't wait for the rest of a backlog" {
   })
 }
 
+test "a reply behind a backlog counts, and doesn't excuse the next one" {
+  is_next_answered = each(true, false)
+  with_server(["-w", "1", "--t1", "3s", "--t2", "1s"], () => {
+    _ = send_backlog("a", 20, 500ms)
+    send_without_reading("a", acknowledgment(1))
+    wait(4.2s)
+    expect ask(7) == 202
+    before = "{acknowledgments(9)} {data(1, 9, interrogation(7))}"
+    expect read_through("a", interrogation(7)) == before
+
+    if is_next_answered { send_without_reading("a", acknowledgment(2)) }
+    end = if is_next_answered { 20 } else { 15 }
+    after = acknowledgments(end).trim_prefix("{acknowledgments(9)} ")
+    expect read_through("a", acknowledgment(20))
+      == if is_next_answered { after } else { "{after} closed" }
+  })
+}
+
 type Interruption = deadline | shutdown | request
 type SmallWindow = Int where 1 <= it <= 8
 type WriteMs = Int where 200 <= it <= 1_400

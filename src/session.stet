@@ -102,14 +102,12 @@ fn run_round(edit connection: Connection, edit link: Link, listing: Listing) {
     }
   }
 
-  for turbine in listing.take_requests() { link.interrogate(turbine) }
-  send_due_frames(edit connection, edit link)
+  do_what_is_due(edit connection, edit link, listing)
   wait_for_work(edit connection, listing, link.wake_time())
 
   // Replies are judged as of this read, and only after its frames are handled. Otherwise one that
   // arrived in time, while the server was waiting for the disk, would count as overdue.
   read_at = Clock.monotonic()
-  read_ahead_for_replies(edit connection, link, read_at)
   receive_frames(edit connection, edit link, listing, read_at) catch Fault(fault) {
     log_received(edit link, listing)  // The frames before the bad one were in order.
     fail fault
@@ -117,6 +115,15 @@ fn run_round(edit connection: Connection, edit link: Link, listing: Listing) {
 
   log_received(edit link, listing)
   link.check_replies(read_at)
+}
+
+// Stops at a shutdown, and otherwise sends operators' requests and the link's own frames.
+fn do_what_is_due(edit connection: Connection, edit link: Link, listing: Listing) {
+  // A busy link is never idle, so a shutdown would otherwise wait for it.
+  if listener.is_draining() { fail listener.EndReason.draining }
+
+  for turbine in listing.take_requests() { link.interrogate(turbine) }
+  send_due_frames(edit connection, edit link)
 }
 
 // Waits for a whole frame or an operator's request.
@@ -127,9 +134,6 @@ fn wait_for_work(edit connection: Connection, listing: Listing, until: Monotonic
 
   connection.mark_idle()
   while frames.parse(connection.buffered()) is :incomplete {
-    // A busy link is never idle, so a shutdown would otherwise wait for it.
-    if listener.is_draining() { fail listener.EndReason.draining }
-
     // A wait of no time wouldn't look at the socket, where a reply may be waiting.
     timeout = max(until - Clock.monotonic(), 1ms)
     result =
@@ -140,12 +144,18 @@ fn wait_for_work(edit connection: Connection, listing: Listing, until: Monotonic
 
 // A reply that seems overdue may have arrived behind more events than one read takes. This reads
 // on until it's in the buffer. If it hasn't arrived, this fails without waiting to log those
-// events, so a turbine can't put off its link's closing by sending more.
-fn read_ahead_for_replies(edit connection: Connection, link: Link, now: MonotonicTime) {
+// events, so a turbine can't put off its link's closing by sending more. Returns when to check
+// again, so that a long backlog isn't searched after every write.
+fn read_ahead_for_replies(
+  edit connection: Connection,
+  link: Link,
+  now: MonotonicTime,
+) -> MonotonicTime {
   // It only blames the turbine if a reply is overdue and there's no more to read.
   claim if fails Fault(_) { link.is_overdue(now) and last can_read_ahead returned false }
+  claim if succeeds { Link.check_replies never failed }
 
-  if not link.has_overdue_reply(now) { return }
+  if not link.has_overdue_reply(now) { return link.next_deadline(now) }
 
   var ahead = Lookahead(link)
   ahead.scan(connection.buffered())
@@ -155,34 +165,46 @@ fn read_ahead_for_replies(edit connection: Connection, link: Link, now: Monotoni
   }
 
   ahead.link.check_replies(now)
+  ahead.link.next_deadline(now)
 }
 
 fn can_read_ahead(connection: Connection) -> Bool {
   connection.buffered_size() < max_lookahead_bytes and Net.peek(connection.socket) is :has_input
 }
 
-// Handles each whole frame that has arrived.
+// Handles each whole frame that has arrived. They may fill the window many times, with a wait for
+// the disk at each, so it looks for a shutdown, requests and overdue replies in between.
 fn receive_frames(
   edit connection: Connection,
   edit link: Link,
   listing: Listing,
-  read_at: MonotonicTime,
+  first_read_at: MonotonicTime,
 ) {
   proved require not link.incoming.is_full()
 
   claim if succeeds { not link.incoming.is_full() }
   claim if succeeds { event_log.append never failed }
+  claim if succeeds { not has_faulted() }
+  claim before Link.receive(_) { not has_faulted() }
 
   // The link is given every frame, as it arrived.
   claim before Link.receive(_, frame) { last take_frame returned some(taken) and frame == taken }
   claim if succeeds { take_frame.calls.size == Link.receive.calls.size + 1 }
   claim if succeeds { last take_frame returned none }
 
+  var read_at = first_read_at
+  var deadline = read_ahead_for_replies(edit connection, link, read_at)
   while take_frame(edit connection) is some(frame) {
     link.receive(frame, read_at)
-    if link.incoming.is_full() {
-      log_received(edit link, listing)
-      send_due_frames(edit connection, edit link)
+    if not link.incoming.is_full() { continue }
+
+    log_received(edit link, listing)
+    do_what_is_due(edit connection, edit link, listing)
+
+    now = Clock.monotonic()
+    if now >= deadline {
+      read_at = now
+      deadline = read_ahead_for_replies(edit connection, link, read_at)
     }
   }
 }
