@@ -73,13 +73,14 @@ These are proved for every window size and count of frames, and so across wrapar
 - However much a turbine sends, its link only gets another round if no reply was overdue at some time after this round's wait.
 - However long a link's backlog is, it looks for a shutdown and for operators' requests before each write to the log.
 - After a malformed frame, a refused one or an overdue reply, a link takes in no more frames, has no more rounds, and sends nothing but an acknowledgment. That its socket then closes is only tested.
-- Whenever an open link sends what's due, that includes a test if it has been quiet for t3 and has no test waiting, and never sooner. If its events are all logged, it also acknowledges any that have waited t2.
+- In each round, an open link sends a test if it has been quiet for t3 and has no test waiting, and never sooner. If its events are all logged, it also acknowledges any that have waited t2. That it's told the right time is only tested.
 - A link never asks to wait for input beyond t1, t2 or t3, except for a millisecond at a time to look at its socket. How long a round really takes isn't proved, and a slow disk makes it late.
 
 The rest is only tested:
 - That a turbine which answers in time keeps its link. The check is proved, but finding a reply that's queued behind other frames isn't.
 - That a link whose reply is overdue closes partway through a backlog, without finishing its round.
 - That a bad link closes no other.
+- That a link starts data transfer, answers a turbine's tests, sends its interrogations, and acknowledges what it has logged before it closes.
 - That a link closes if its turbine stops reading or stalls partway through a frame, and that its waiting interrogations are dropped when it closes.
 - That the options reach the links, shutting down, decoding, and the operators' routes.
 

@@ -27,6 +27,14 @@ pub fn run(edit connection: Connection, settings: Settings) {
     if exchange_frames failed { sender.phase is :closing }
   }
 
+  // Nothing writes to the socket but `send`, and the calls that pass on what it has held back.
+  claim never uses Net.write except [
+    Connection.send,
+    Connection.flush,
+    Connection.fill_buffer,
+    Connection.wait_for_more_input_or,
+  ]
+
   peer = "{connection.address() else fail listener.EndReason.closed}"
   Log.line("link to {peer} opened")
 
@@ -92,7 +100,8 @@ fn run_round(edit connection: Connection, edit link: Link, listing: Listing) {
       and after event_log.append returned _ { has_checked_for_interruptions() }
   }
 
-  // It wakes when the link asks to.
+  // It sends what's due before it waits, and wakes when the link asks to.
+  claim before wait_for_work(_) { send_due_frames returned _ }
   claim before wait_for_work(_, _, until) { last Link.wake_time returned time and until == time }
 
   // However much arrived, the link only goes on if nothing was overdue at some time after the wait.
@@ -247,6 +256,10 @@ fn send_due_frames(edit connection: Connection, edit link: Link) {
   claim before Connection.send(_, bytes) {
     last Link.next_frame returned some(due) and bytes == due.encode()
   }
+
+  // And each one is sent, until the link has no more.
+  claim if succeeds { last Link.next_frame returned none }
+  claim if succeeds { Link.next_frame.calls.size == Connection.send.calls.size + 1 }
 
   claim if succeeds and old link.incoming.unlogged.is_empty() { not link.incoming.is_full() }
 
