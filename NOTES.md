@@ -3,15 +3,17 @@
 ## Open questions about the spec
 - **Which side connects?** In IEC 60870-5-104 the controlling station usually dials. SPEC.md has the turbines dial and the server start data transfer, so this server listens and is the controlling station. A controller has to be set up to connect out.
 - **May an event be logged twice?** If a link breaks after an event is logged and before the turbine gets the acknowledgment, the turbine may send it again. The protocol can't tell that from a new event, so both are logged. A repeat seemed safer than a loss.
-- **How long is the log kept?** SPEC.md doesn't say, so nothing is ever removed. Once the disk is full, each link closes at its next event, which isn't acknowledged.
+- **How long is the log kept?** SPEC.md doesn't say, so nothing is ever removed. Once the disk is full, each link closes at its next event, which isn't acknowledged. Nothing limits a turbine's pace, so one that floods can fill the disk for all of them.
+- **Is a reply in time if it's stuck behind a very large backlog?** It counts once it has reached this machine. A turbine whose own window is in the thousands can send more than the socket holds, and then lose its link although it replied in time. No acknowledged event is lost. Waiting for the rest would keep that link, but it would also accept late replies, and hold up to 8 MiB for each link that floods.
+- **Should t2 count the time that the server was held up?** It counts from when the server takes a frame in. So an event that arrives during a stall of 6 s is acknowledged after 16 s, by when a turbine with the usual t1 has closed the link, and may send it again. A shorter `--t2` leaves more room. The alternative is to acknowledge at once after any stall.
 
 ## Rules that must always hold
 1. An event that the server has acknowledged is in the log, and stays there, even if the power fails.
 2. The server never has more data frames waiting for a turbine's acknowledgment than the send window allows, even when sequence numbers wrap around.
 3. The server never takes in more data frames than the receive window allows before it acknowledges them, even when sequence numbers wrap around.
 4. A frame that's out of sequence closes its link, and is neither logged nor acknowledged.
-5. A link closes when an acknowledgment, a test reply or the start's confirmation is overdue. A turbine that answers in time keeps its link.
-6. One turbine's bad link never closes another's.
+5. A link closes when an acknowledgment, a test reply or the start's confirmation is overdue. A turbine whose answers reach this machine in time keeps its link.
+6. One turbine's bad link never closes another's, while there's room on the disk.
 
 ## Other rules
 - A link begins with STARTDT, and then an interrogation to the broadcast address. A turbine that ignores broadcasts can't be listed or asked until it has sent something.

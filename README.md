@@ -77,7 +77,7 @@ These are proved for every window size and count of frames, and so across wrapar
 - A link never asks to wait for input beyond t1, t2 or t3, except for a millisecond at a time to look at its socket. How long a round really takes isn't proved, and a slow disk makes it late.
 
 The rest is only tested:
-- That a turbine which answers in time keeps its link. The check is proved, but finding a reply that's queued behind other frames isn't.
+- That a turbine which answers in time keeps its link. The check is proved, but finding a reply that's queued behind other frames isn't, and one behind more than the socket holds can be missed.
 - That a link whose reply is overdue closes partway through a backlog, without finishing its round.
 - That a bad link closes no other.
 - That a link starts data transfer, answers a turbine's tests, sends its interrogations, and acknowledges what it has logged before it closes.
