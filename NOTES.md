@@ -1,10 +1,6 @@
 # Notes
 
 ## Open questions about the spec
-- **Which side connects?** In IEC 60870-5-104 the controlling station usually dials. SPEC.md has the turbines dial and the server start data transfer, so this server listens and is the controlling station. A controller has to be set up to connect out.
-- **May an event be logged twice?** If a link breaks after an event is logged and before the turbine gets the acknowledgment, the turbine may send it again. The protocol can't tell that from a new event, so both are logged. A repeat seemed safer than a loss.
-- **How long is the log kept?** SPEC.md doesn't say, so nothing is ever removed. Once the disk is full, each link closes at its next event, which isn't acknowledged. Nothing limits a turbine's pace, so one that floods can fill the disk for all of them.
-- **Is a reply in time if it's stuck behind a very large backlog?** It counts once it has reached this machine. A turbine whose own window is in the thousands can send more than the socket holds, and then lose its link although it replied in time. No acknowledged event is lost. Waiting for the rest would keep that link, but it would also accept late replies, and hold up to 8 MiB for each link that floods.
 - **Should t2 count the time that the server was held up?** It counts from when the server takes a frame in. So an event that arrives during a stall of 6 s is acknowledged after 16 s, by when a turbine with the usual t1 has closed the link, and may send it again. A shorter `--t2` leaves more room. The alternative is to acknowledge at once after any stall.
 
 ## Rules that must always hold
@@ -16,6 +12,10 @@
 6. One turbine's bad link never closes another's, while there's room on the disk.
 
 ## Other rules
+- The turbines dial, and the server listens and is the controlling station. In IEC 60870-5-104 that station usually dials, so a controller has to be set up to connect out.
+- An event that's sent again on a new link is logged again, since the protocol can't tell it from a new one. That can happen if a link breaks after an event is logged and before the turbine gets the acknowledgment.
+- Nothing is removed from the log, and nothing limits a turbine's pace, so one that floods can fill the disk for all. Each link then closes at its next event, which isn't acknowledged.
+- A reply counts once it has reached this machine, so one that's stuck behind more than the socket holds can be overdue. That takes a turbine whose own window is in the thousands, and no acknowledged event is lost.
 - A link begins with STARTDT, and then an interrogation to the broadcast address. A turbine that ignores broadcasts can't be listed or asked until it has sent something.
 - A link also closes after a malformed frame, a numbered frame before the start is confirmed, an acknowledgment that goes back or runs ahead, a STARTDT request or any STOPDT from the turbine, or a failure to write the log. A stray test reply or start confirmation is ignored.
 - A link closes if the turbine stalls for t1 partway through a frame, or stops reading for t1.
