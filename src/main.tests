@@ -1,6 +1,7 @@
 // These tests run the real main on a simulated network, disk and clock. They write and read frames
 // by hand, so that they share nothing with the server's own code for that.
 import codec
+import net
 import tasks
 import server/scenarios {
   Checkpoint, TestClient, anonymous, checkpoint, close, connect_to, power_loss, run_command,
@@ -740,6 +741,83 @@ test "however long a backlog is, nothing else waits for more than the write that
     set_disk_fault(:ok)
     if interruption is :shutdown { start([]) }
     expect logged().size == writes * window
+  })
+}
+
+// ## Timers while the server is held up
+
+// A turbine that notes when each frame comes. It has a socket of its own, since a scene's steps
+// only report a reply 100 ms later. Its times count from when its link was ready.
+type TimedTurbine {
+  socket: net.Conn,
+  began: MonotonicTime,
+  input: List<u8> = [],
+  heard: List<(Duration, Text)> = [],
+  events_sent: Size = 0,
+}
+
+// Starts data transfer, and acknowledges the server's first data frame.
+fn TimedTurbine.new() -> TimedTurbine {
+  :ok(socket) = Net.connect("127.0.0.1", 2404) else panic("it couldn't connect")
+  var turbine = TimedTurbine { socket, began: Clock.monotonic() }
+  turbine.send(start_confirmation)
+  turbine.listen_until(500ms)
+  expect turbine.heard.map(((_, frame)) => frame) == [start_request, data(0, 0, interrogate_all)]
+
+  turbine.send(acknowledgment(1))
+  turbine.listen_until(1s)
+  turbine.heard.clear()
+  turbine.began = Clock.monotonic()
+  turbine
+}
+
+fn TimedTurbine.now(self) -> Duration { Clock.monotonic() - @began }
+
+fn TimedTurbine.send(self, text: Str) { expect Net.write(@socket, hex(text)) is :sent }
+
+fn TimedTurbine.send_events(edit self, count: Size) {
+  @send(events(7, @events_sent, @events_sent + count))
+  @events_sent += count
+}
+
+// Sends events whose first write takes this long. Later writes take no time.
+fn TimedTurbine.send_to_slow_write(edit self, count: Size, write_time: Duration) {
+  set_disk_fault(:slow(write_time))
+  @send_events(count)
+  @listen_until(@now() + 5ms)
+  set_disk_fault(:ok)
+}
+
+fn TimedTurbine.listen_until(edit self, end: Duration) {
+  while @now() < end {
+    result = tasks.limit_waits(end - @now(), () => Net.read(@socket, edit @input, 4096))
+    expect result is :ok(_) | :timed_out
+    while @input.get(1) is some(length) and @input.size >= 2 + length {
+      @heard.push((@now(), spaced(@input[..2 + length])))
+      @input.remove_range(0, 2 + length)
+    }
+  }
+}
+
+// How late the simulation's own steps can make a frame.
+const jitter = 5ms
+
+// Expects just these frames, each between its two times.
+fn TimedTurbine.expect_heard(self, expected: [(Text, Duration, Duration)]) {
+  expect @heard.map(((_, frame)) => frame) == expected.map(((frame, _, _)) => frame)
+  for i, (_, earliest, latest) in expected { expect earliest <= @heard[i].0 <= latest + jitter }
+}
+
+test "events that arrive together wait t2 from then, though a slow write comes between them" {
+  with_server([], () => {
+    var turbine = TimedTurbine()
+    turbine.send_to_slow_write(9, 6s)
+    turbine.listen_until(30s)
+    turbine.expect_heard([
+      (acknowledgment(8), 6s, 6s),
+      (acknowledgment(9), 10s, 10s),
+      (test_request, 20s, 20s),
+    ])
   })
 }
 
