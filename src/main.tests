@@ -821,6 +821,100 @@ test "events that arrive together wait t2 from then, though a slow write comes b
   })
 }
 
+test "an event that arrives during a slow write is acknowledged within t2 of arriving" {
+  with_server([], () => {
+    var turbine = TimedTurbine()
+    turbine.send_to_slow_write(8, 6s)
+    turbine.listen_until(100ms)
+    turbine.send_events(1)
+    turbine.listen_until(19s)
+    turbine.expect_heard([(acknowledgment(8), 6s, 6s), (acknowledgment(9), 6s, 10.1s)])
+    expect logged() == List.filled_by(9, i => event(7, i))
+  })
+}
+
+test "an acknowledgment is early by no more than the write took" {
+  with_server(["--t2", "14s"], () => {
+    var turbine = TimedTurbine()
+    turbine.send_to_slow_write(8, 2s)
+    turbine.listen_until(100ms)
+    turbine.send_events(1)
+    turbine.listen_until(19s)
+    turbine.expect_heard([(acknowledgment(8), 2s, 2s), (acknowledgment(9), 12.1s, 14.1s)])
+  })
+}
+
+test "an event whose t2 runs out during a write is acknowledged as soon as it's logged" {
+  with_server([], () => {
+    var turbine = TimedTurbine()
+    turbine.send_to_slow_write(1, 12s)
+    turbine.listen_until(1s)
+    turbine.send_events(1)
+    turbine.listen_until(30s)
+    turbine.expect_heard([(acknowledgment(1), 12s, 12s), (acknowledgment(2), 12s, 12s)])
+  })
+}
+
+test "an event that arrives after a slow write waits for all of t2" {
+  early_size = each(0, 3)  // This much of its text arrives during the write.
+  with_server([], () => {
+    var turbine = TimedTurbine()
+    turbine.send_to_slow_write(8, 6s)
+    turbine.send(events(7, 8, 9)[..early_size])
+    turbine.listen_until(8s)
+    turbine.send(events(7, 8, 9)[early_size..])
+    turbine.listen_until(27s)
+    turbine.expect_heard([(acknowledgment(8), 6s, 6s), (acknowledgment(9), 18s, 18s)])
+  })
+}
+
+test "an event that arrives during a quick write still waits about t2" {
+  with_server([], () => {
+    var turbine = TimedTurbine()
+    turbine.send_to_slow_write(8, 20ms)
+    turbine.listen_until(10ms)
+    turbine.send_events(1)
+    turbine.listen_until(19s)
+    turbine.expect_heard([(acknowledgment(8), 20ms, 20ms), (acknowledgment(9), 9.99s, 10.01s)])
+  })
+}
+
+test "an event that arrives during a slow write starts t2 early, but not t3" {
+  with_server([], () => {
+    var turbine = TimedTurbine()
+    turbine.send_to_slow_write(8, 6s)
+    turbine.listen_until(5s)
+    turbine.send_events(1)
+    turbine.listen_until(30s)
+    turbine.expect_heard([
+      (acknowledgment(8), 6s, 6s),
+      (acknowledgment(9), 9s, 15s),
+      (test_request, 25s, 26s),
+    ])
+  })
+}
+
+// Leaves the server waiting for this turbine to read, until it next listens.
+fn TimedTurbine.block_server(self) { @send(test_request.repeat(unread_test_count)) }
+
+fn TimedTurbine.forget_test_replies(edit self) {
+  @heard.retain(((_, frame)) => frame != test_reply)
+}
+
+test "an event that arrives while the server waits for its turbine to read is acknowledged in time" {
+  (stall, earliest, latest) = each((6s, 6s, 11s), (12s, 12s, 12s))
+  with_server([], () => {
+    var turbine = TimedTurbine()
+    turbine.block_server()
+    wait(1s - turbine.now())
+    turbine.send_events(1)
+    wait(stall - turbine.now())
+    turbine.listen_until(25s)
+    turbine.forget_test_replies()
+    turbine.expect_heard([(acknowledgment(1), earliest, latest)])
+  })
+}
+
 // ## Races and failures
 
 fn logged_from(turbine: u8) -> List<Text> { logged().filter(asdu => hex(asdu)[4] == turbine) }
