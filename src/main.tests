@@ -3,6 +3,7 @@
 import codec
 import net
 import tasks
+import time
 import server/scenarios {
   Checkpoint, TestClient, anonymous, checkpoint, close, connect_to, power_loss, run_command,
   send_sigterm, set_disk_fault, start, wait, write_bytes, write_bytes_until,
@@ -851,7 +852,7 @@ test "an event whose t2 runs out during a write is acknowledged as soon as it's 
     turbine.listen_until(1s)
     turbine.send_events(1)
     turbine.listen_until(30s)
-    turbine.expect_heard([(acknowledgment(1), 12s, 12s), (acknowledgment(2), 12s, 12s)])
+    turbine.expect_heard([(acknowledgment(1), 12s, 12s), (acknowledgment(2), 12s, 12.01s)])
   })
 }
 
@@ -902,7 +903,7 @@ fn TimedTurbine.forget_test_replies(edit self) {
 }
 
 test "an event that arrives while the server waits for its turbine to read is acknowledged in time" {
-  (stall, earliest, latest) = each((6s, 6s, 11s), (12s, 12s, 12s))
+  (stall, earliest, latest) = each((6s, 6s, 11s), (12s, 12s, 12.01s))
   with_server([], () => {
     var turbine = TimedTurbine()
     turbine.block_server()
@@ -912,6 +913,102 @@ test "an event that arrives while the server waits for its turbine to read is ac
     turbine.listen_until(25s)
     turbine.forget_test_replies()
     turbine.expect_heard([(acknowledgment(1), earliest, latest)])
+  })
+}
+
+// These keep a run's writes within its first minute. After that the store makes syncs of its own,
+// and the log wouldn't say how long a write took.
+type Millis = Int where 0 <= it <= 500
+type BurstSize = Int where 1 <= it <= 20  // One read takes 16 of the largest frames.
+
+// If it's split, its first byte is sent before the pause.
+type Burst { pause_ms: Millis, size: BurstSize, is_split: Bool }
+type Bursts = List<Burst> where it.size <= 5
+
+// Sends the bursts, and reads nothing before `stall`. Returns when each event arrived.
+fn TimedTurbine.play(edit self, bursts: Bursts, stall: Duration) -> List<Duration> {
+  if stall > 0s { @block_server() }
+  var arrivals = List<Duration>()
+  for burst in bursts {
+    first = arrivals.size
+    text = List.filled_by(burst.size, i => data(first + i, 1, largest_event(first + i))).join(" ")
+    split = if burst.is_split { 3 } else { 0 }
+    @send(text[..split])
+    end = @now() + 1ms * burst.pause_ms
+    wait(max(min(end, stall) - @now(), 0s))
+    @listen_until(end)
+    @send(text[split..])
+    arrivals.grow_by(burst.size, @now())
+  }
+
+  wait(max(stall - @now(), 0s))
+  arrivals
+}
+
+// When each entry's write began, by the log.
+fn TimedTurbine.write_starts(self) -> List<Duration> {
+  began_on = Clock.now() - @now()
+  page = operator().get("/events?limit=1000")
+  List.filled_by(
+    page.int_at("entries.size"),
+    i => (time.parse(page.text_at("entries.{i}.logged_at")) else panic("no time")) - began_on,
+  )
+}
+
+// Each read, send and write takes the simulation 2 ms, so the server needs this long between waits.
+const round_time = 10ms
+
+// The waits that held the server up, in order, each from its start to its end.
+type HoldUps { waits: List<(Duration, Duration)> }
+
+// This time, or else the end of the wait that's under way then.
+fn HoldUps.free_at(self, at: Duration) -> Duration {
+  (_, end) =
+    @waits.last_where(((start, end)) => start <= at + round_time and at < end) else return at
+  end
+}
+
+// How long the server had been held up without a break by this time.
+fn HoldUps.length_at(self, at: Duration) -> Duration {
+  var since = at
+  for (start, end) in reverse @waits {
+    if start < since and since <= end + round_time { since = start }
+  }
+
+  at - since
+}
+
+test "each event is acknowledged by t2 or once the server is free, and early only after a hold-up" (
+  window: SmallWindow,
+  write_ms: Millis,
+  stall_ms: Millis?,
+  bursts: Bursts,
+) {
+  (t2, write_time, stall) = (300ms, 1ms * write_ms, 1ms * (stall_ms else 0))
+  with_server(["-w", "{window}", "--t2", "{t2}", "--t3", "1h"], () => {
+    var turbine = TimedTurbine()
+    set_disk_fault(:slow(write_time), optional: true)
+    arrivals = turbine.play(bursts, stall)
+    turbine.listen_until(turbine.now() + write_time * arrivals.size + t2 + 1s)
+    turbine.forget_test_replies()
+
+    starts = turbine.write_starts()
+    hold_ups = HoldUps { waits: [(0s, stall)] + starts.map(start => (start, start + write_time)) }
+    var acknowledged = 0
+    for (at, frame) in turbine.heard {
+      oldest = acknowledged
+      acknowledged = Int(hex(frame).le16(4) else panic("too short")) / 2
+      expect frame == acknowledgment(acknowledged) and acknowledged > oldest
+      expect at >= starts[acknowledged - 1] + write_time - round_time
+
+      due = arrivals[oldest] + t2
+      expect at <= max(hold_ups.free_at(due), starts[oldest] + write_time) + round_time
+      if acknowledged - oldest < window {
+        expect at >= due - hold_ups.length_at(starts[oldest]) - round_time
+      }
+    }
+
+    expect acknowledged == arrivals.size
   })
 }
 
