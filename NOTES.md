@@ -1,15 +1,16 @@
 # Notes
 
 ## Open questions about the spec
-- **Should t2 count the time that the server was held up?** It counts from when the server takes a frame in. So an event that arrives during a stall of 6 s is acknowledged after 16 s, by when a turbine with the usual t1 has closed the link, and may send it again. A shorter `--t2` leaves more room. The alternative is to acknowledge at once after any stall.
+None.
 
 ## Rules that must always hold
-1. An event that the server has acknowledged is in the log, and stays there, even if the power fails.
+1. An event is never acknowledged before it's logged, and it then stays in the log, even if the power fails.
 2. The server never has more data frames waiting for a turbine's acknowledgment than the send window allows, even when sequence numbers wrap around.
 3. The server never takes in more data frames than the receive window allows before it acknowledges them, even when sequence numbers wrap around.
 4. A frame that's out of sequence closes its link, and is neither logged nor acknowledged.
 5. A link closes when an acknowledgment, a test reply or the start's confirmation is overdue. A turbine whose answers reach this machine in time keeps its link.
 6. One turbine's bad link never closes another's, while there's room on the disk.
+7. An event that's logged is acknowledged within t2 of reaching this machine, or as soon after that as the server is free.
 
 ## Other rules
 - The turbines dial, and the server listens and is the controlling station. In IEC 60870-5-104 that station usually dials, so a controller has to be set up to connect out.

@@ -15,8 +15,10 @@ OPERATOR_TOKENS is a comma-separated list of `name:token` pairs. The log is kept
 | `-k`, `--send-window` | 12 | The most data frames to send without an acknowledgment, from 1 to 32,767 |
 | `-w`, `--receive-window` | 8 | The most data frames to receive before acknowledging them, from 1 to 32,767. Keep it below the turbines' own k |
 | `--t1` | 15s | How long a turbine has to acknowledge a frame, answer a test or confirm the start |
-| `--t2` | 10s | How long an acknowledgment waits for the window to fill. It has to be shorter than t1 |
+| `--t2` | 10s | How long an acknowledgment waits for the window to fill, from when its event reached this machine. It has to be shorter than t1 |
 | `--t3` | 20s | How long a link may be quiet before it's tested |
+
+t2 counts the time that the server is held up, which means waiting for the disk or for that turbine to read. If t2 runs out meanwhile, the event is acknowledged as soon as it's logged and the acknowledgment can be sent. The server can't tell just when an event arrived during a hold-up, so it may acknowledge that one early, by no more than the hold-up lasted. A pause of the whole process or machine is outside this rule, and can make an acknowledgment late.
 
 To play turbine 7 in bash, confirm the start and report 1500.5 at point 100:
 
@@ -77,6 +79,7 @@ These are proved for every window size and count of frames, and so across wrapar
 - A link never asks to wait for input beyond t1, t2 or t3, except for a millisecond at a time to look at its socket. How long a round really takes isn't proved, and a slow disk makes it late.
 
 The rest is only tested:
+- That t2 counts from an event's arrival, even during a hold-up, and that an acknowledgment is early by no more than the hold-up.
 - That a turbine which answers in time keeps its link. The check is proved, but finding a reply that's queued behind other frames isn't, and one behind more than the socket holds can be missed.
 - That a link whose reply is overdue closes partway through a backlog, without finishing its round.
 - That a bad link closes no other.

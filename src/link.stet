@@ -40,6 +40,9 @@ pub Fault is Shown {
   }
 }
 
+// A frame reached this machine between these times. They differ if the server was held up.
+pub data Arrival { earliest: MonotonicTime, latest: MonotonicTime }
+
 pub type Phase = connected | starting(since: MonotonicTime) | started | closing
 
 pub type Link {
@@ -86,7 +89,7 @@ pub fn Link.new(settings: Settings, now: MonotonicTime) -> Link {
 // ## Receiving
 
 // If this fails, close the link.
-pub fn Link.receive(edit self, frame: Frame, now: MonotonicTime) fails Fault {
+pub fn Link.receive(edit self, frame: Frame, arrival: Arrival) fails Fault {
   proved require not (frame is :data(_, _, _) and @incoming.is_full())
 
   // A numbered frame is accepted exactly when its numbers are in sequence.
@@ -129,16 +132,19 @@ pub fn Link.receive(edit self, frame: Frame, now: MonotonicTime) fails Fault {
     :control(_) => @outgoing == old @outgoing
   }
 
-  // Any frame restarts t3, and an accepted ASDU's t2 starts now.
-  claim @last_heard_at == now
+  // Any frame restarts t3, and an accepted ASDU starts its t2. Whenever it really arrived, the test
+  // isn't early and the acknowledgment isn't late.
+  claim @last_heard_at == arrival.latest
   claim if succeeds and frame is :data(_, _, _) {
-    @incoming.received_at == old @incoming.received_at + [now]
+    @incoming.received_at == old @incoming.received_at + [arrival.earliest]
   }
 
-  @last_heard_at = now
+  @last_heard_at = arrival.latest
   @receive_header(frame)
   if frame is :data(number, _, payload) {
-    @incoming.accept(number, payload, now) catch e { fail Fault.out_of_sequence(e.expected, e.got) }
+    @incoming.accept(number, payload, arrival.earliest) catch e {
+      fail Fault.out_of_sequence(e.expected, e.got)
+    }
   }
 }
 

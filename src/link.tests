@@ -34,7 +34,10 @@ fn Trial.new(send_window: WindowSize, receive_window: WindowSize) -> Trial {
 
   var link = Link(settings, now)
   expect link.next_frame(now) == :control(:start)
-  link.receive(:control(:start_confirmed), now) catch _ { panic("it didn't start") }
+  link.receive(:control(:start_confirmed), Arrival { earliest: now, latest: now }) catch _ {
+    panic("it didn't start")
+  }
+
   var trial = Trial { link, now, last_sent_at: now }
   trial.read_frames()
   trial
@@ -66,7 +69,7 @@ fn Trial.take_step(edit self, step: Step) {
 fn Trial.expects(self) -> Sequence { (@requests_received - @request_times.size) % 32_768 }
 
 fn Trial.send(edit self, frame: Frame) {
-  @link.receive(frame, @now)
+  @link.receive(frame, Arrival { earliest: @now, latest: @now })
   @last_sent_at = @now
 }
 

@@ -8,7 +8,7 @@ pub type ReceiveWindow {
   pub readonly acknowledged: Size = 0,
   pub readonly logged: Size = 0,
   pub readonly unlogged: List<Asdu> = [],
-  // one for each unacknowledged frame, in order
+  // the earliest that each unacknowledged frame can have arrived, in order
   pub readonly received_at: List<MonotonicTime> = [],
 }
   claim @received_at.size == @logged + @unlogged.size - @acknowledged
@@ -27,13 +27,13 @@ pub fn ReceiveWindow.received(self) -> Int { @logged + @unlogged.size }
 
 pub fn ReceiveWindow.is_full(self) -> Bool { @received() - @acknowledged >= @limit }
 
-pub fn ReceiveWindow.accept(edit self, number: Sequence, take asdu: Asdu, now: MonotonicTime) {
+pub fn ReceiveWindow.accept(edit self, number: Sequence, take asdu: Asdu, at: MonotonicTime) {
   require not @is_full()
 
   // Only the next frame is accepted, and any other changes nothing.
   claim succeeds == (number == (old @received()) % 32_768)
   claim if succeeds {
-    @unlogged == old @unlogged + [asdu] and @received_at == old @received_at + [now]
+    @unlogged == old @unlogged + [asdu] and @received_at == old @received_at + [at]
   } else {
     self == old self
   }
@@ -43,7 +43,7 @@ pub fn ReceiveWindow.accept(edit self, number: Sequence, take asdu: Asdu, now: M
   expected = @received() % sequence_count
   if number != expected { fail OutOfSequence { expected, got: number } }
   @unlogged.push(asdu)
-  @received_at.push(now)
+  @received_at.push(at)
 }
 
 // Call this only once everything in `unlogged` is safely on disk.

@@ -5,7 +5,7 @@ import server/listener { Connection }
 import ./directory { Listing, TooManyTurbines }
 import ./event_log
 import ./frames { Frame }
-import ./link { Fault, Link, Lookahead, Settings }
+import ./link { Arrival, Fault, Link, Lookahead, Settings }
 
 // This holds the largest window of the largest frames, so a turbine that keeps to its own window
 // can't have more events than this ahead of a reply.
@@ -67,7 +67,10 @@ fn exchange_frames(edit connection: Connection, edit link: Link, listing: Listin
 
   claim before run_round(_) { run_round never failed }
 
-  loop { run_round(edit connection, edit link, listing) }
+  var unread_since = Clock.monotonic()
+  loop {
+    run_round(edit connection, edit link, listing, edit unread_since)
+  }
 }
 
 // Whether the turbine has sent a frame that was refused, or missed a deadline.
@@ -79,8 +82,14 @@ spec fn has_checked_for_interruptions() -> Bool {
   listener.is_draining returned false and Listing.take_requests called
 }
 
-// Sends what's due, waits, and then handles what has arrived.
-fn run_round(edit connection: Connection, edit link: Link, listing: Listing) {
+// Sends what's due, waits, and then handles what has arrived. The socket doesn't say when its input
+// came, so `unread_since` is when it was last known to be empty. Anything in it came after that.
+fn run_round(
+  edit connection: Connection,
+  edit link: Link,
+  listing: Listing,
+  edit unread_since: MonotonicTime,
+) {
   proved require link.incoming.unlogged.is_empty()
 
   claim if succeeds { link.incoming.unlogged.is_empty() }
@@ -112,12 +121,14 @@ fn run_round(edit connection: Connection, edit link: Link, listing: Listing) {
   }
 
   do_what_is_due(edit connection, edit link, listing)
-  wait_for_work(edit connection, listing, link.wake_time())
+  wait_for_work(edit connection, listing, link.wake_time(), edit unread_since)
 
   // Replies are judged as of this read, and only after its frames are handled. Otherwise one that
   // arrived in time, while the server was waiting for the disk, would count as overdue.
   read_at = Clock.monotonic()
-  receive_frames(edit connection, edit link, listing, read_at) catch Fault(fault) {
+  arrival = Arrival { earliest: unread_since, latest: read_at }
+  if is_socket_empty(connection) { unread_since = read_at }
+  receive_frames(edit connection, edit link, listing, arrival) catch Fault(fault) {
     log_received(edit link, listing)  // The frames before the bad one were in order.
     fail fault
   }
@@ -136,7 +147,12 @@ fn do_what_is_due(edit connection: Connection, edit link: Link, listing: Listing
 }
 
 // Waits for a whole frame or an operator's request.
-fn wait_for_work(edit connection: Connection, listing: Listing, until: MonotonicTime) {
+fn wait_for_work(
+  edit connection: Connection,
+  listing: Listing,
+  until: MonotonicTime,
+  edit unread_since: MonotonicTime,
+) {
   claim before Connection.wait_for_more_input_or(_, _, timeout) {
     last Clock.monotonic returned now and (timeout <= until - now or timeout <= 1ms)
   }
@@ -145,11 +161,17 @@ fn wait_for_work(edit connection: Connection, listing: Listing, until: Monotonic
   while frames.parse(connection.buffered()) is :incomplete {
     // A wait of no time wouldn't look at the socket, where a reply may be waiting.
     timeout = max(until - Clock.monotonic(), 1ms)
+    was_empty = is_socket_empty(connection)
     result =
       connection.wait_for_more_input_or(listing.notify(), timeout, () => listing.has_requests())
+
+    // Input ends the wait at once, so if there was none before, any that's here has only just come.
+    if was_empty { unread_since = Clock.monotonic() }
     if result is not :input { return }
   }
 }
+
+fn is_socket_empty(connection: Connection) -> Bool { Net.peek(connection.socket) is :quiet }
 
 // A reply that seems overdue may have arrived behind more events than one read takes. This reads
 // on until it's in the buffer. If it hasn't arrived, this fails without waiting to log those
@@ -187,7 +209,7 @@ fn receive_frames(
   edit connection: Connection,
   edit link: Link,
   listing: Listing,
-  first_read_at: MonotonicTime,
+  arrival: Arrival,
 ) {
   proved require not link.incoming.is_full()
 
@@ -201,10 +223,10 @@ fn receive_frames(
   claim if succeeds { take_frame.calls.size == Link.receive.calls.size + 1 }
   claim if succeeds { last take_frame returned none }
 
-  var read_at = first_read_at
+  var read_at = arrival.latest
   var deadline = read_ahead_for_replies(edit connection, link, read_at)
   while take_frame(edit connection) is some(frame) {
-    link.receive(frame, read_at)
+    link.receive(frame, Arrival { ..arrival, latest: read_at })
     if not link.incoming.is_full() { continue }
 
     log_received(edit link, listing)
