@@ -916,6 +916,24 @@ test "an event that arrives while the server waits for its turbine to read is ac
   })
 }
 
+test "an acknowledgment that comes due while its turbine isn't reading waits for no later write" {
+  early_size = each(0, 3)  // Part of a frame makes the server's library hold replies back.
+  with_server([], () => {
+    var turbine = TimedTurbine()
+    turbine.send_events(1)
+    turbine.send(test_request.repeat(10_800))  // The connection just holds the replies to these.
+    wait(1s)
+    turbine.send(test_request.repeat(300) + events(7, 1, 2)[..early_size])
+    wait(2s)
+    set_disk_fault(:slow(6s))
+    turbine.send(events(7, 1, 2)[early_size..])
+    wait(12s - turbine.now())
+    turbine.listen_until(25s)
+    turbine.forget_test_replies()
+    turbine.expect_heard([(acknowledgment(1), 12s, 12s), (acknowledgment(2), 18s, 18.01s)])
+  })
+}
+
 // These keep a run's writes within its first minute. After that the store makes syncs of its own,
 // and the log wouldn't say how long a write took.
 type Millis = Int where 0 <= it <= 500
