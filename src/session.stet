@@ -283,6 +283,12 @@ fn send_due_frames(edit connection: Connection, edit link: Link) {
   claim if succeeds { last Link.next_frame returned none }
   claim if succeeds { Link.next_frame.calls.size == Connection.send.calls.size + 1 }
 
+  // More can come due during any wait for the turbine to read, so the link is asked after each.
+  claim if succeeds {
+    after Connection.send returned _ { Link.next_frame returned none }
+      and after Connection.flush returned _ { Link.next_frame returned none }
+  }
+
   claim if succeeds and old link.incoming.unlogged.is_empty() { not link.incoming.is_full() }
 
   while link.next_frame(Clock.monotonic()) is some(frame) { connection.send(frame.encode()) }
