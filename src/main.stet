@@ -19,7 +19,8 @@ import ./session
 // These leave no way around the claims in session.stet on what's acknowledged.
 claim never uses receive_window.ReceiveWindow.mark_logged except [session.log_received]
 claim never uses event_log.append except [session.log_received]
-claim never uses listener.Connection.send except [session.send_due_frames]
+claim never uses listener.Connection.send except [session.send_batch]
+claim never uses session.send_batch except [session.send_due_frames]
 
 // And these leave none around its claims on when a link ends.
 claim never uses session.run_round except [session.exchange_frames]

@@ -274,6 +274,20 @@ fn log_received(edit link: Link, listing: Listing) {
 }
 
 fn send_due_frames(edit connection: Connection, edit link: Link) {
+  // More can come due during any wait for the turbine to read, so the link is asked after each.
+  claim if succeeds {
+    after Connection.send returned _ { Link.next_frame returned none }
+      and after Connection.flush returned _ { Link.next_frame returned none }
+  }
+
+  claim if succeeds { last Link.next_frame returned none }
+  claim if succeeds and old link.incoming.unlogged.is_empty() { not link.incoming.is_full() }
+
+  while send_batch(edit connection, edit link) { connection.flush() }
+}
+
+// Returns whether any frames were due. The connection may hold them back until it's flushed.
+fn send_batch(edit connection: Connection, edit link: Link) -> Bool {
   // Nothing is sent but the frames that the link gives.
   claim before Connection.send(_, bytes) {
     last Link.next_frame returned some(due) and bytes == due.encode()
@@ -282,15 +296,13 @@ fn send_due_frames(edit connection: Connection, edit link: Link) {
   // And each one is sent, until the link has no more.
   claim if succeeds { last Link.next_frame returned none }
   claim if succeeds { Link.next_frame.calls.size == Connection.send.calls.size + 1 }
+  claim if succeeds { result == (Connection.send called) }
 
-  // More can come due during any wait for the turbine to read, so the link is asked after each.
-  claim if succeeds {
-    after Connection.send returned _ { Link.next_frame returned none }
-      and after Connection.flush returned _ { Link.next_frame returned none }
+  var has_sent = false
+  while link.next_frame(Clock.monotonic()) is some(frame) {
+    connection.send(frame.encode())
+    has_sent = true
   }
 
-  claim if succeeds and old link.incoming.unlogged.is_empty() { not link.incoming.is_full() }
-
-  while link.next_frame(Clock.monotonic()) is some(frame) { connection.send(frame.encode()) }
-  connection.flush()
+  has_sent
 }
