@@ -934,6 +934,28 @@ test "an acknowledgment that comes due while its turbine isn't reading waits for
   })
 }
 
+test "a frame that's unread when a slow write ends puts off the test, and part of one doesn't" {
+  (text, earliest, latest) = each((acknowledgment(1), 44s, 45s), ("68", 25s, 25s), ("", 25s, 25s))
+  with_server([], () => {
+    var turbine = TimedTurbine()
+    turbine.send_to_slow_write(1, 25s)
+    turbine.listen_until(24s)
+    turbine.send(text)
+    turbine.listen_until(latest + 1s)
+    turbine.expect_heard([(acknowledgment(1), 25s, 25s), (test_request, earliest, latest + jitter)])
+  })
+}
+
+test "a link that has been quiet for t3 is tested, even partway through a backlog" {
+  with_server(["-w", "1", "--t3", "5s"], () => {
+    var turbine = TimedTurbine()
+    turbine.send_to_slow_write(2, 6s)
+    turbine.listen_until(7s)
+    expect turbine.heard.map(((_, frame)) => frame)
+      == [acknowledgment(1), test_request, acknowledgment(2)]
+  })
+}
+
 // These keep a run's writes within its first minute. After that the store makes syncs of its own,
 // and the log wouldn't say how long a write took.
 type Millis = Int where 0 <= it <= 500
