@@ -1052,6 +1052,26 @@ test "each event is acknowledged by t2 or once the server is free, and early onl
   })
 }
 
+test "however the server is held up, a link is only tested t3 after its last frame arrived" (
+  window: SmallWindow,
+  write_ms: Millis,
+  stall_ms: Millis?,
+  bursts: Bursts,
+) {
+  // t3 is longer than any pause, so the link is only quiet for that long after its last burst.
+  (t3, write_time) = (600ms, 1ms * write_ms)
+  with_server(["-w", "{window}", "--t1", "1h", "--t3", "{t3}"], () => {
+    var turbine = TimedTurbine()
+    set_disk_fault(:slow(write_time), optional: true)
+    turbine.send(acknowledgment(1))
+    arrivals = turbine.play(bursts, 1ms * (stall_ms else 0))
+    turbine.listen_until(turbine.now() + (write_time + round_time) * arrivals.size + 2 * t3)
+
+    tests = turbine.heard.filter(((_, frame)) => frame == test_request)
+    expect tests.size == 1 and tests[0].0 >= (arrivals.last() else 0s) + t3 - jitter
+  })
+}
+
 // ## Races and failures
 
 fn logged_from(turbine: u8) -> List<Text> { logged().filter(asdu => hex(asdu)[4] == turbine) }
