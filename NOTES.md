@@ -22,7 +22,7 @@ None.
 - A link closes if the turbine stalls for t1 partway through a frame, or stops reading for t1.
 - Before a link closes, even at a shutdown, the server acknowledges what it has logged, if the connection still works. A shutdown lets the write that's under way finish, and leaves any backlog unlogged and unacknowledged. A write that outlasts the shutdown's 8 s or so may be logged and not acknowledged.
 - While a link waits for the disk, or for its turbine to read, it handles no frames or timers. So its acknowledgment, test reply, interrogation or closing can be late, but a backlog of events only delays an interrogation or an overdue link's closing by one write. A reply that has reached this machine by the end of that wait counts as in time, even behind other frames, up to 8 MiB of them. If it hasn't, the link closes without logging or acknowledging those frames.
-- Only a test reply answers a test. Any whole frame restarts t3.
+- Only a test reply answers a test. Any whole frame restarts t3, from when it's read. A test waits until the socket's input has been read, so it's never sooner than t3 after the last frame arrived, and after a hold-up it can be later.
 - A timer may be anything over 0s and up to 48h.
 - An ASDU whose size doesn't match its header is logged and acknowledged, and shown without `events`. Closing the link would only make the turbine send it again.
 - A kind or a cause that has no name here is shown as its number, and a float that isn't finite as "NaN", "Infinity" or "-Infinity".

@@ -75,11 +75,12 @@ These are proved for every window size and count of frames, and so across wrapar
 - However much a turbine sends, its link only gets another round if no reply was overdue at some time after this round's wait.
 - However long a link's backlog is, it looks for a shutdown and for operators' requests before each write to the log.
 - After a malformed frame, a refused one or an overdue reply, a link takes in no more frames, has no more rounds, and sends nothing but an acknowledgment. That its socket then closes is only tested.
-- In each round, an open link sends a test if it has been quiet for t3 and has no test waiting, and never sooner. If its events are all logged, it also acknowledges any that have waited t2. That it's told the right time is only tested.
+- In each round, an open link sends a test if it has been quiet for t3, has no test waiting and has no input in its socket, and never otherwise. If its events are all logged, it also acknowledges any that have waited t2. That it's told the right time is only tested.
 - A link never asks to wait for input beyond t1, t2 or t3, except for a millisecond at a time to look at its socket. How long a round really takes isn't proved, and a slow disk makes it late.
 
 The rest is only tested:
 - That t2 counts from an event's arrival, even during a hold-up, and that an acknowledgment is early by no more than the hold-up.
+- That a hold-up never makes a test early.
 - That a turbine which answers in time keeps its link. The check is proved, but finding a reply that's queued behind other frames isn't, and one behind more than the socket holds can be missed.
 - That a link whose reply is overdue closes partway through a backlog, without finishing its round.
 - That a bad link closes no other.

@@ -182,8 +182,9 @@ pub fn Link.close(edit self) { @phase = :closing }
 // If the same request is still waiting to be sent, its answer will do for both.
 pub fn Link.interrogate(edit self, turbine: Address) { @interrogations.push_unique(turbine) }
 
-// Returns the next frame that's due, and counts it as sent.
-pub fn Link.next_frame(edit self, now: MonotonicTime) -> Frame? {
+// Returns the next frame that's due, and counts it as sent. `is_caught_up` says that no input is
+// waiting in the socket, where there might be a frame that restarts t3.
+pub fn Link.next_frame(edit self, now: MonotonicTime, is_caught_up: Bool) -> Frame? {
   // A data frame is sent only if the send window has room, and takes the next number.
   claim if result is some(:data(number, _, _)) {
     old @outgoing.sent_at.size < @settings.send_window
@@ -215,9 +216,9 @@ pub fn Link.next_frame(edit self, now: MonotonicTime) -> Frame? {
     @test_sent_at == old @test_sent_at
   }
 
-  // A link is tested once it has been quiet for t3, and no sooner.
-  claim if result is some(:control(:test_request)) { (old self).needs_test(now) }
-  claim if result is none and @phase is not :closing { not @needs_test(now) }
+  // A link is tested once it's known to have been quiet for t3, and no sooner.
+  claim if result is some(:control(:test_request)) { is_caught_up and (old self).needs_test(now) }
+  claim if result is none and is_caught_up and @phase is not :closing { not @needs_test(now) }
 
   // Once its events are logged, none is left unacknowledged after t2.
   claim if result is none and @incoming.unlogged.is_empty() { not @needs_acknowledgment(now) }
@@ -241,7 +242,7 @@ pub fn Link.next_frame(edit self, now: MonotonicTime) -> Frame? {
     return :control(:test_reply)
   }
 
-  if @test_time() is some(due) and now >= due {
+  if is_caught_up and @test_time() is some(due) and now >= due {
     @test_sent_at = now
     return :control(:test_request)
   }

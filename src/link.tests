@@ -33,7 +33,7 @@ fn Trial.new(send_window: WindowSize, receive_window: WindowSize) -> Trial {
   }
 
   var link = Link(settings, now)
-  expect link.next_frame(now) == :control(:start)
+  expect link.next_frame(now, is_caught_up: true) == :control(:start)
   link.receive(:control(:start_confirmed), Arrival { earliest: now, latest: now }) catch _ {
     panic("it didn't start")
   }
@@ -112,7 +112,7 @@ fn Trial.pass_time(edit self, time: Duration) {
 }
 
 fn Trial.read_frames(edit self) {
-  while @link.next_frame(@now) is some(frame) {
+  while @link.next_frame(@now, is_caught_up: true) is some(frame) {
     match frame {
       :data(number, expects, _) => {
         expect number == @requests_received % 32_768

@@ -299,7 +299,7 @@ fn send_batch(edit connection: Connection, edit link: Link) -> Bool {
   claim if succeeds { result == (Connection.send called) }
 
   var has_sent = false
-  while link.next_frame(Clock.monotonic()) is some(frame) {
+  while link.next_frame(Clock.monotonic(), is_socket_empty(connection)) is some(frame) {
     connection.send(frame.encode())
     has_sent = true
   }
