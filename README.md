@@ -75,7 +75,9 @@ These are proved for every window size and count of frames, and so across wrapar
 - However much a turbine sends, its link only gets another round if no reply was overdue at some time after this round's wait.
 - However long a link's backlog is, it looks for a shutdown and for operators' requests before each write to the log.
 - After a malformed frame, a refused one or an overdue reply, a link takes in no more frames, has no more rounds, and sends nothing but an acknowledgment. That its socket then closes is only tested.
-- In each round, an open link sends a test if it has been quiet for t3, has no test waiting and has no input in its socket, and never otherwise. If its events are all logged, it also acknowledges any that have waited t2. That it's told the right time is only tested.
+- In each round, an open link sends a test if it has been quiet for t3, has no test waiting and has no input in its socket, and never otherwise. If its events are all logged, it also acknowledges any that have waited t2. That it's told the right time, and whether its socket has input, is only tested.
+- However many writes come between them, all the events that a round takes in start t2 at the same time. That this is no later than they arrived is only tested.
+- After any wait for its turbine to read, a link looks again at what's due, and sends it.
 - A link never asks to wait for input beyond t1, t2 or t3, except for a millisecond at a time to look at its socket. How long a round really takes isn't proved, and a slow disk makes it late.
 
 The rest is only tested:

@@ -182,6 +182,12 @@ pub fn Link.close(edit self) { @phase = :closing }
 // If the same request is still waiting to be sent, its answer will do for both.
 pub fn Link.interrogate(edit self, turbine: Address) { @interrogations.push_unique(turbine) }
 
+pub fn Link.interrogate_each(edit self, turbines: [Address]) {
+  claim @incoming == old @incoming
+
+  for turbine in turbines { @interrogate(turbine) }
+}
+
 // Returns the next frame that's due, and counts it as sent. `is_caught_up` says that no input is
 // waiting in the socket, where there might be a frame that restarts t3.
 pub fn Link.next_frame(edit self, now: MonotonicTime, is_caught_up: Bool) -> Frame? {

@@ -113,6 +113,9 @@ fn run_round(
   claim before wait_for_work(_) { send_due_frames returned _ }
   claim before wait_for_work(_, _, until) { last Link.wake_time returned time and until == time }
 
+  // Its frames are timed by the read that took them in.
+  claim before receive_frames(_, _, _, given) { last note_read returned noted and given == noted }
+
   // However much arrived, the link only goes on if nothing was overdue at some time after the wait.
   claim if succeeds {
     after wait_for_work returned _ {
@@ -126,8 +129,7 @@ fn run_round(
   // Replies are judged as of this read, and only after its frames are handled. Otherwise one that
   // arrived in time, while the server was waiting for the disk, would count as overdue.
   read_at = Clock.monotonic()
-  arrival = Arrival { earliest: unread_since, latest: read_at }
-  if is_socket_empty(connection) { unread_since = read_at }
+  arrival = note_read(connection, read_at, edit unread_since)
   receive_frames(edit connection, edit link, listing, arrival) catch Fault(fault) {
     log_received(edit link, listing)  // The frames before the bad one were in order.
     fail fault
@@ -142,7 +144,7 @@ fn do_what_is_due(edit connection: Connection, edit link: Link, listing: Listing
   // A busy link is never idle, so a shutdown would otherwise wait for it.
   if listener.is_draining() { fail listener.EndReason.draining }
 
-  for turbine in listing.take_requests() { link.interrogate(turbine) }
+  link.interrogate_each(listing.take_requests())
   send_due_frames(edit connection, edit link)
 }
 
@@ -157,6 +159,9 @@ fn wait_for_work(
     last Clock.monotonic returned now and (timeout <= until - now or timeout <= 1ms)
   }
 
+  // Input that's already waiting is never taken for new.
+  claim unread_since == old unread_since or Net.peek returned :quiet
+
   connection.mark_idle()
   while frames.parse(connection.buffered()) is :incomplete {
     // A wait of no time wouldn't look at the socket, where a reply may be waiting.
@@ -169,6 +174,22 @@ fn wait_for_work(
     if was_empty { unread_since = Clock.monotonic() }
     if result is not :input { return }
   }
+}
+
+// Returns when the input that has just been read arrived.
+fn note_read(
+  connection: Connection,
+  read_at: MonotonicTime,
+  edit unread_since: MonotonicTime,
+) -> Arrival {
+  claim result.earliest == old unread_since and result.latest == read_at
+
+  // Whatever the read left in the socket may be just as old.
+  claim unread_since == if Net.peek returned :quiet { read_at } else { old unread_since }
+
+  arrival = Arrival { earliest: unread_since, latest: read_at }
+  if is_socket_empty(connection) { unread_since = read_at }
+  arrival
 }
 
 fn is_socket_empty(connection: Connection) -> Bool { Net.peek(connection.socket) is :quiet }
@@ -223,9 +244,20 @@ fn receive_frames(
   claim if succeeds { take_frame.calls.size == Link.receive.calls.size + 1 }
   claim if succeeds { last take_frame returned none }
 
+  // However many writes come first, a frame's t2 starts with its read's, and t3 at the latest read.
+  claim before Link.receive(_, _, given) {
+    given.earliest == arrival.earliest
+      and last read_ahead_for_replies(_, _, read_at) returned _
+      and given.latest == read_at
+  }
+
   var read_at = arrival.latest
   var deadline = read_ahead_for_replies(edit connection, link, read_at)
   while take_frame(edit connection) is some(frame) {
+    invariant last read_ahead_for_replies(_, _, at) returned _ and at == read_at
+    invariant not has_faulted()
+    invariant event_log.append never failed
+
     link.receive(frame, Arrival { ..arrival, latest: read_at })
     if not link.incoming.is_full() { continue }
 
