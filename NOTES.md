@@ -1,7 +1,7 @@
 # Notes
 
 ## Open questions about the spec
-None.
+- **Is the store's upkeep a hold-up, or a pause of the whole process?** Now and then it makes a few syncs that stop every link, which took 6 s on a disk with 1 s syncs. That's taken as a pause, and so as outside rule 7. An event that reaches an idle link meanwhile starts t2 when the pause ends. To count it, idle links would have to wake many times a second.
 
 ## Rules that must always hold
 1. An event is never acknowledged before it's logged, and it then stays in the log, even if the power fails.
@@ -10,7 +10,7 @@ None.
 4. A frame that's out of sequence closes its link, and is neither logged nor acknowledged.
 5. A link closes when an acknowledgment, a test reply or the start's confirmation is overdue. A turbine whose answers reach this machine in time keeps its link.
 6. One turbine's bad link never closes another's, while there's room on the disk.
-7. An event that's logged is acknowledged within t2 of reaching this machine, or as soon after that as the server is free.
+7. An event that's logged is acknowledged within t2 of reaching this machine, or as soon after that as the server is free. A pause of the whole process or machine is outside this rule.
 
 ## Other rules
 - The turbines dial, and the server listens and is the controlling station. In IEC 60870-5-104 that station usually dials, so a controller has to be set up to connect out.

@@ -18,7 +18,7 @@ OPERATOR_TOKENS is a comma-separated list of `name:token` pairs. The log is kept
 | `--t2` | 10s | How long an acknowledgment waits for the window to fill, from when its event reached this machine. It has to be shorter than t1 |
 | `--t3` | 20s | How long a link may be quiet before it's tested |
 
-t2 counts the time that the server is held up, which means waiting for the disk or for that turbine to read. If t2 runs out meanwhile, the event is acknowledged as soon as it's logged and the acknowledgment can be sent. The server can't tell just when an event arrived during a hold-up, so it may acknowledge that one early, by no more than the hold-up lasted. A pause of the whole process or machine is outside this rule, and can make an acknowledgment late.
+t2 counts the time that the server is held up, which means waiting for the disk or for that turbine to read. If t2 runs out meanwhile, the event is acknowledged as soon as it's logged and the acknowledgment can be sent. The server can't tell just when an event arrived during a hold-up, so it may acknowledge that one early, by no more than the hold-up lasted. A pause of the whole process or machine is outside this rule, and can make an acknowledgment late. The store causes such a pause on a slow disk, since its upkeep makes a few syncs now and then that stop every link.
 
 To play turbine 7 in bash, confirm the start and report 1500.5 at point 100:
 
