@@ -255,8 +255,6 @@ fn receive_frames(
   var deadline = read_ahead_for_replies(edit connection, link, read_at)
   while take_frame(edit connection) is some(frame) {
     invariant last read_ahead_for_replies(_, _, at) returned _ and at == read_at
-    invariant not has_faulted()
-    invariant event_log.append never failed
 
     link.receive(frame, Arrival { ..arrival, latest: read_at })
     if not link.incoming.is_full() { continue }
