@@ -856,6 +856,18 @@ test "an event whose t2 runs out during a write is acknowledged as soon as it's 
   })
 }
 
+test "events that arrive during a slow write are in time, however many reads they take" {
+  with_server(["-w", "250"], () => {
+    var turbine = TimedTurbine()
+    turbine.send_to_slow_write(1, 12s)
+    turbine.listen_until(1s)
+    turbine.send(List.filled_by(240, i => data(i + 1, 1, largest_event(i))).join(" "))
+    turbine.listen_until(30s)
+    (at, frame) = turbine.heard.last() else panic("nothing was acknowledged")
+    expect frame == acknowledgment(241) and 12s <= at <= 12.2s
+  })
+}
+
 test "an event that arrives after a slow write waits for all of t2" {
   early_size = each(0, 3)  // This much of its text arrives during the write.
   with_server([], () => {
