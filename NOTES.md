@@ -1,7 +1,7 @@
 # Notes
 
 ## Open questions about the spec
-- **Is the store's upkeep a hold-up, or a pause of the whole process?** Now and then it makes a few syncs that stop every link, which took 6 s on a disk with 1 s syncs. That's taken as a pause, and so as outside rule 7. An event that reaches an idle link meanwhile starts t2 when the pause ends. To count it, idle links would have to wake many times a second.
+None.
 
 ## Rules that must always hold
 1. An event is never acknowledged before it's logged, and it then stays in the log, even if the power fails.
@@ -10,7 +10,11 @@
 4. A frame that's out of sequence closes its link, and is neither logged nor acknowledged.
 5. A link closes when an acknowledgment, a test reply or the start's confirmation is overdue. A turbine whose answers reach this machine in time keeps its link.
 6. One turbine's bad link never closes another's, while there's room on the disk.
-7. An event that's logged is acknowledged within t2 of reaching this machine, or as soon after that as the server is free. A pause of the whole process or machine is outside this rule.
+7. An event that's logged is acknowledged within t2 of reaching this machine, or as soon after that as the server is free. A pause of the whole process or machine is outside this rule, and the store's upkeep is such a pause.
+8. The values in a reply about the farm's state are exactly what the log says up to its `as_of`, and that includes every event acknowledged before the request, even after a crash.
+9. A value is never shown as fresh once its link has closed or its turbine has restarted.
+10. A turbine may report any number of points, without using up the memory or costing another its link.
+11. Neither a reply about the farm's state nor a start gets noticeably slower as the log grows, except for the first start on a log from before that state was kept.
 
 ## Other rules
 - The turbines dial, and the server listens and is the controlling station. In IEC 60870-5-104 that station usually dials, so a controller has to be set up to connect out.
@@ -30,3 +34,8 @@
 - An interrogation waits while the send window is full, and a repeat of one that's waiting is sent once. It's dropped if its link closes first. Once it's acknowledged, there's no time limit on the answer.
 - A turbine that's on several links, as after it reconnects, is listed and asked on each.
 - A link closes once it has spoken for more than 1,024 turbines.
+- A link has closed once the server finds that it has to end. So a hang-up during a write, or behind a backlog, counts from when the server reaches it. The link's values are stale from then, though it's listed until its last acknowledgment has been sent or given up on.
+- A turbine's `closed` is about the last link to close that carried one of its ASDUs, even one that couldn't be logged or that was a turbine too many. A link that ends for a reason with no name of its own, such as a shutdown, is `hung_up`.
+- An event that has just been logged is stale until `GET /turbines` lists its turbine on that link, which is before it's acknowledged. A closing or a restart makes values stale even if it comes after the reply's `as_of`.
+- The limit of 20 named points counts a repeat once, and `points=` names none. An `after` has to be a point from 0 to 16,777,215, or an address from 0 to 65,535, and needn't be one that exists.
+- The first start on a log from before the farm's state was kept reads all of it before it listens, and needs room on the disk. If it's stopped, the next start carries on from there.
