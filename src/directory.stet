@@ -10,7 +10,8 @@ pub const max_turbines_per_link = 1_024
 
 const request_added = tasks.Notify.new()
 
-type LinkId = Int
+// Links are numbered from 1 each time that the server starts.
+pub type LinkId = Int
 
 // `requests` has the turbines that operators have asked about, until the link's session takes them.
 data OpenLink { peer: Text, turbines: Set<Address> = Set(), requests: List<Address> = [] }
@@ -26,7 +27,7 @@ pub fn new() -> SharedState<State> { shared_state.new(State {}, State.visit_tabl
 // ## For sessions
 
 // A link's place in the directory. It's removed however the session ends, even in a panic.
-pub unique type Listing { id: LinkId, pub readonly peer: Text } cleanup remove(id)
+pub unique type Listing { pub readonly id: LinkId, pub readonly peer: Text } cleanup remove(id)
 
 pub data TooManyTurbines {}
 

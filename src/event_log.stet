@@ -4,6 +4,8 @@ import server/rules
 import server/saved_state
 import server/store
 import ./asdu { Address, Asdu }
+import ./directory { LinkId }
+import ./farm { Farm }
 
 // Entries are numbered from 1, in the order that they were logged.
 pub type EntryId = Size
@@ -20,6 +22,7 @@ EntryIndexes is store.Indexes<EntryId, Entry> {
 pub type State {
   entries: store.Table<EntryId, Entry, store.OnDisk, EntryIndexes> = store.Table(),
   pub readonly last_id: EntryId = 0,
+  pub readonly farm: Farm = Farm(),
 }
 
 pub State is store.Tables
@@ -35,12 +38,12 @@ pub State is saved_state.Stored {
 pub const database = saved_state.Database<State>.new()
 
 // Returns once the ASDUs are safely on disk. If it fails, they may or may not have been logged.
-pub fn append(peer: Str, asdus: [Asdu]) {
+pub fn append(peer: Str, link: LinkId, asdus: [Asdu]) {
   // It makes one change to the store, in which these ASDUs are added.
   claim if succeeds { saved_state.Database.change returned _ }
   claim saved_state.Database.change.calls.size <= 1
   claim if succeeds {
-    any State.add(_, _, _, added) returned _ { added == asdus }
+    any State.add(_, _, _, _, added) returned _ { added == asdus }
   }
 
   database.change(rules.no_caller(), (state, tx) => {
@@ -48,7 +51,7 @@ pub fn append(peer: Str, asdus: [Asdu]) {
     claim state.is_extension_of(old state, peer, asdus)
     claim tx.saves_nothing() == old tx.saves_nothing()
 
-    state.add(tx.now, peer, asdus)
+    state.add(tx.now, peer, link, asdus)
   })
 }
 
@@ -66,12 +69,13 @@ spec fn State.is_extension_of(self, earlier: State, peer: Str, asdus: [Asdu]) ->
   }
 }
 
-fn State.add(edit self, now: Moment, peer: Str, asdus: [Asdu]) {
+fn State.add(edit self, now: Moment, peer: Str, link: LinkId, asdus: [Asdu]) {
   claim @is_extension_of(old self, peer, asdus)
 
   for asdu in asdus {
     @last_id += 1
     @entries.insert(@last_id, Entry { logged_at: now, peer, asdu })
+    @farm.apply(@last_id, now, link, asdu)
   }
 }
 

@@ -6,8 +6,8 @@ fn ids(state: State, after: EntryId, turbine: Address?, limit: Size) -> List<Ent
 
 test "entries are listed in order, in pages, and by turbine" {
   var state = State {}
-  state.add(Moment.epoch(), "10.0.0.1", [from_turbine(7), from_turbine(8)])
-  state.add(Moment.epoch(), "10.0.0.2", [from_turbine(7), from_turbine(7)])
+  state.add(Moment.epoch(), "10.0.0.1", 1, [from_turbine(7), from_turbine(8)])
+  state.add(Moment.epoch(), "10.0.0.2", 2, [from_turbine(7), from_turbine(7)])
 
   expect ids(state, 0, none, 10) == [1, 2, 3, 4]
   expect ids(state, 1, none, 2) == [2, 3]
@@ -22,7 +22,7 @@ type Change = add | replace | remove
 test "the store's rule lets an entry be added, but not changed or removed" {
   change = each(Change.all)
   var before = State {}
-  before.add(Moment.epoch(), "10.0.0.1", [from_turbine(7)])
+  before.add(Moment.epoch(), "10.0.0.1", 1, [from_turbine(7)])
 
   var after = copy before
   entry = Entry { logged_at: Moment.epoch(), peer: "10.0.0.1", asdu: from_turbine(8) }

@@ -7,6 +7,9 @@ const point_size = 3
 const max_point = 0xff_ffff
 const time_size = 7
 
+// The standard calls this the information object address.
+pub type Point = Int where 0 <= it <= max_point
+
 // The types that are decoded. Those with a `timed_id` have a second form, which ends with a time.
 pub table Kind  | id: u8 | timed_id: u8? | size: Size {
   single_point  | 1      | 30            | 1  // M_SP_NA_1 and M_SP_TB_1
@@ -37,27 +40,41 @@ pub type Flag =
   | time_invalid
   | summer_time
 
-// `point` is the standard's information object address. `time` is by the turbine's clock, and the
-// protocol doesn't say which zone that's in.
+// `time` is by the turbine's clock, and the protocol doesn't say which zone that's in.
 pub data Event is Json { point: Int, value: Value, flags: List<Flag>, time: Text? = none }
 
-pub fn kind(asdu: Asdu) -> Kind? {
-  Kind.all.first_where(kind => kind.id == asdu.type_id() or kind.timed_id == asdu.type_id())
+// An event as it arrived. `element` is its bytes after the point.
+pub data Object { point: Point, element: List<u8> }
+
+pub fn kind(asdu: Asdu) -> Kind? { kind_of(asdu.type_id()) }
+
+pub fn kind_of(type_id: u8) -> Kind? {
+  Kind.all.first_where(kind => kind.id == type_id or kind.timed_id == type_id)
 }
 
 // Returns none if the type isn't known, or the ASDU isn't laid out as its header says.
-pub fn decode(asdu: Asdu) -> List<Event>? {
+pub fn objects(asdu: Asdu) -> List<Object>? {
   kind = try kind(asdu)
   is_timed = kind.timed_id == asdu.type_id()
   element_size = kind.size + (if is_timed { time_size } else { 0 })
-  objects = try split_objects(asdu, element_size)
-  objects.map(((point, element)) => {
-    (value, flags) = decode_value(kind, element[..kind.size])
-    if not is_timed { return Event { point, value, flags } }
-
-    (time, time_flags) = decode_time(element[kind.size..])
-    Event { point, value, flags: flags + time_flags, time }
+  (try split_objects(asdu, element_size)).map(((point, element)) => Object {
+    point,
+    element: copy element,
   })
+}
+
+pub fn decode(asdu: Asdu) -> List<Event>? {
+  (try objects(asdu)).map(object => object.decode(asdu.type_id()))
+}
+
+// `type_id` is that of the ASDU that the object came from.
+pub fn Object.decode(self, type_id: u8) -> Event {
+  kind = kind_of(type_id) else panic("only an ASDU of a known type has objects")
+  (value, flags) = decode_value(kind, @element[..kind.size])
+  if kind.timed_id != type_id { return Event { point: @point, value, flags } }
+
+  (time, time_flags) = decode_time(@element[kind.size..])
+  Event { point: @point, value, flags: flags + time_flags, time }
 }
 
 // Returns each object's point, and the rest of its bytes.

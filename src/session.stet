@@ -289,7 +289,7 @@ fn take_frame(edit connection: Connection) -> Frame? {
 fn log_received(edit link: Link, listing: Listing) {
   // ASDUs count as logged only once the log has taken those very ones.
   claim before Link.mark_logged(marked) {
-    any event_log.append(_, asdus) returned _ { asdus == marked.incoming.unlogged }
+    any event_log.append(_, _, asdus) returned _ { asdus == marked.incoming.unlogged }
   }
 
   claim if succeeds { link.incoming.unlogged.is_empty() }
@@ -298,7 +298,7 @@ fn log_received(edit link: Link, listing: Listing) {
 
   if link.incoming.unlogged.is_empty() { return }
   turbines = link.incoming.unlogged.map(asdu => asdu.address())
-  event_log.append(listing.peer, link.incoming.unlogged)
+  event_log.append(listing.peer, listing.id, link.incoming.unlogged)
   link.mark_logged()
   listing.add_turbines(turbines)
 }

@@ -1,0 +1,69 @@
+// What the log says about each turbine now. It's saved in the same change as the entries that it
+// comes from, so the two agree even after a crash, and a reply never has to read the log.
+import server/store
+import ./asdu { Address, Asdu }
+import ./directory { LinkId }
+import ./event_log { EntryId }
+import ./events { Object, Point }
+
+// `restart` is the turbine's last `initialized` entry that counts, or 0.
+pub data Turbine { last_logged_at: Moment, restart: EntryId }
+
+// A point's last event. It's kept as it arrived, and decoded as the log's events are.
+pub data Reading {
+  entry: EntryId,
+  logged_at: Moment,
+  link: LinkId?,
+  type_id: u8,
+  element: List<u8>,
+}
+
+// There can only be 65,534 turbines, but each can have millions of points.
+pub type Farm {
+  pub readonly turbines: store.Table<Address, Turbine> = store.Table(),
+  pub readonly readings: store.Table<(Address, Point), Reading, store.OnDisk> = store.Table(),
+  pub readonly as_of: EntryId = 0,  // the last entry that has been applied
+}
+
+pub Farm is store.Tables
+
+pub fn Farm.new() -> Farm { Farm {} }
+
+// What an entry says about its turbine, besides that it exists.
+pub type Meaning = readings(List<Object>) | restart | nothing
+
+pub fn meaning(asdu: Asdu) -> Meaning {
+  if asdu.is_test() or asdu.is_negative() { return :nothing }
+  objects = events.objects(asdu) else return :nothing
+  match events.kind(asdu) {
+    some(:initialized) => :restart
+    some(:interrogation) => :nothing
+    else => :readings(objects)
+  }
+}
+
+// Takes in the log's next entry.
+pub fn Farm.apply(edit self, entry: EntryId, logged_at: Moment, link: LinkId?, given: Asdu) {
+  require entry == @as_of + 1
+
+  @as_of = entry
+  address = given.address()
+  if not asdu.is_turbine(address) { return }
+
+  var restart = @turbines.get(address)?.restart else 0
+  match meaning(given) {
+    :readings(objects) => for object in objects {
+      @readings.put((address, object.point), Reading {
+        entry,
+        logged_at,
+        link,
+        type_id: given.type_id(),
+        element: object.element,
+      })
+    }
+    :restart => restart = entry
+    :nothing => {}
+  }
+
+  @turbines.put(address, Turbine { last_logged_at: logged_at, restart })
+}
