@@ -37,6 +37,10 @@ pub State is saved_state.Stored {
 
 pub const database = saved_state.Database<State>.new()
 
+// Each event in a change writes a row of the farm's, and other links' writes wait for it. So a
+// change takes no more ASDUs once it has this many events.
+pub const events_per_change = 10_000
+
 // Returns once the ASDUs are safely on disk. If it fails, they may or may not have been logged.
 pub fn append(peer: Str, link: LinkId, asdus: [Asdu]) {
   // It makes one change to the store, in which these ASDUs are added.
@@ -76,6 +80,27 @@ fn State.add(edit self, now: Moment, peer: Str, link: LinkId, asdus: [Asdu]) {
     @last_id += 1
     @entries.insert(@last_id, Entry { logged_at: now, peer, asdu })
     @farm.apply(@last_id, now, link, asdu)
+  }
+}
+
+// Brings the farm up to date with a log that was written before it was kept. Call this before
+// `append`. Each change saves its progress, so a start that's stopped loses little.
+pub fn catch_up() {
+  while not database.state().is_caught_up() {
+    database.change(rules.no_caller(), (state, _) => state.apply_old_entries(events_per_change))
+  }
+}
+
+fn State.is_caught_up(self) -> Bool { @farm.as_of == @last_id }
+
+// The links that carried these entries are long closed.
+fn State.apply_old_entries(edit self, max_events: Size) {
+  var event_count = 0
+  while not @is_caught_up() and event_count < max_events {
+    id = @farm.as_of + 1
+    entry = @entries.get(id) else panic("the log has a gap")
+    @farm.apply(id, entry.logged_at, none, entry.asdu)
+    event_count += max(entry.asdu.count(), 1)
   }
 }
 

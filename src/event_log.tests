@@ -37,3 +37,29 @@ test "the store's rule lets an entry be added, but not changed or removed" {
   saved_state.run_rules(before, after, edit tx)
   expect (tx.broken_rule is none) == (change is :add)
 }
+
+test "catching up in batches gives the farm that logging did, but with no links" (
+  readings: List<(Bool, Bool, u8)>,
+  max_events: u8,
+) {
+  var logged = State {}
+  for i, (is_first_turbine, is_first_point, value) in readings {
+    (turbine, point) =
+      (u8(if is_first_turbine { 7 } else { 8 }), u8(if is_first_point { 1 } else { 2 }))
+    asdu = Asdu { bytes: [1, 1, 3, 0, turbine, 0, point, 0, 0, value] }
+    logged.add(Moment.from_seconds(i), "10.0.0.1", 1, [asdu])
+  }
+
+  var opened = State { ..logged, farm: Farm() }
+  batch_size = Int(max_events) + 1
+  for _ in 0..readings.size.ceil_div(batch_size) {
+    expect not opened.is_caught_up()
+    opened.apply_old_entries(batch_size)
+  }
+
+  expect opened.farm.as_of == readings.size
+  expect opened.farm.turbines.all().to_list() == logged.farm.turbines.all().to_list()
+  expect opened.farm.readings.all().to_list() == logged.farm.readings.all()
+    .to_list()
+    .map(((key, it)) => (key, farm.Reading { ..it, link: none }))
+}

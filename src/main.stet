@@ -89,6 +89,7 @@ fn main() {
   tokens = config.tokens_from_env("OPERATOR_TOKENS")
   data: Path = options.data?.path() else "data"
   with saved_state.Store = saved_state_disk.open_in(database, data), Directory = directory.new() {
+    event_log.catch_up()
     tasks.all(
       () => serve_turbines(options.listen, options.link_settings()),
       () => serve_operators(options.http, tokens),
