@@ -709,6 +709,24 @@ test "a reply behind a backlog counts, and doesn't excuse the next one" {
   })
 }
 
+test "a backlog of many points takes several writes, even if it fits in the window" {
+  with_server(["-w", "101"], () => {
+    _ = open_link_awaiting("a", :acknowledgment)
+    wait(14s)
+    set_disk_fault(:slow(2s))
+    expect send("a", data(0, 0, event(7, 0)), 100ms) == ""
+
+    // The server reads all of these at once, to find the reply behind them.
+    most_points = "01 ff 03 00 07 00 00 00 00 {"01".repeat(127)}"
+    burst = List.filled_by(100, i => data(i + 1, 0, most_points)).join(" ")
+    expect send("a", "{burst} {acknowledgment(1)}", 10s) == acknowledgment(101)
+
+    page = operator().get("/events?after=1")
+    times = List.filled_by(100, i => page.text_at("entries.{i}.logged_at"))
+    expect times.count(at => at == times[0]) == 79 and times[79] == times[99]  // 10,033 events
+  })
+}
+
 type Interruption = deadline | shutdown | request
 type SmallWindow = Int where 1 <= it <= 8
 type WriteMs = Int where 200 <= it <= 1_400

@@ -224,8 +224,8 @@ fn can_read_ahead(connection: Connection) -> Bool {
   connection.buffered_size() < max_lookahead_bytes and Net.peek(connection.socket) is :has_input
 }
 
-// Handles each whole frame that has arrived. They may fill the window many times, with a wait for
-// the disk at each, so it looks for a shutdown, requests and overdue replies in between.
+// Handles each whole frame that has arrived. They may fill the window or a write many times, with a
+// wait for the disk at each, so it looks for a shutdown, requests and overdue replies in between.
 fn receive_frames(
   edit connection: Connection,
   edit link: Link,
@@ -251,15 +251,17 @@ fn receive_frames(
       and given.latest == read_at
   }
 
-  var read_at = arrival.latest
+  var read_at = arrival.latest, unlogged_events = 0
   var deadline = read_ahead_for_replies(edit connection, link, read_at)
   while take_frame(edit connection) is some(frame) {
     invariant last read_ahead_for_replies(_, _, at) returned _ and at == read_at
 
     link.receive(frame, Arrival { ..arrival, latest: read_at })
-    if not link.incoming.is_full() { continue }
+    if frame is :data(_, _, payload) { unlogged_events += payload.count() }
+    if not link.incoming.is_full() and unlogged_events < event_log.events_per_change { continue }
 
     log_received(edit link, listing)
+    unlogged_events = 0
     do_what_is_due(edit connection, edit link, listing)
 
     now = Clock.monotonic()
