@@ -4,6 +4,7 @@ import json { Json }
 import shared_state { SharedState, Table, Tx, Visitor }
 import tasks
 import ./asdu { Address }
+import ./event_log { EntryId }
 
 // A gateway may speak for many turbines. This only stops one link from using up the memory.
 pub const max_turbines_per_link = 1_024
@@ -13,8 +14,12 @@ const request_added = tasks.Notify.new()
 // Links are numbered from 1 each time that the server starts.
 pub type LinkId = Int
 
-// `requests` has the turbines that operators have asked about, until the link's session takes them.
-data OpenLink { peer: Text, turbines: Set<Address> = Set(), requests: List<Address> = [] }
+data OpenLink {
+  peer: Text,
+  opened_after: EntryId,  // the log's last entry when it opened
+  turbines: Set<Address> = Set(),
+  requests: List<Address> = [],  // the turbines to interrogate, until the link's session takes them
+}
 
 pub type State { links: Table<LinkId, OpenLink> = Table(), last_id: LinkId = 0 }
 
@@ -31,10 +36,10 @@ pub unique type Listing { pub readonly id: LinkId, pub readonly peer: Text } cle
 
 pub data TooManyTurbines {}
 
-pub fn add(peer: Str) -> Listing {
+pub fn add(peer: Str, opened_after: EntryId) -> Listing {
   id = shared_state.change(Directory, (state, _) => {
     state.last_id += 1
-    state.links.put(state.last_id, OpenLink { peer })
+    state.links.put(state.last_id, OpenLink { peer, opened_after })
     state.last_id
   })
 
@@ -89,6 +94,24 @@ pub fn connected_turbines() -> List<Connected> {
     })
 
     found.sorted_by(each => each.turbine)
+  })
+}
+
+// How one turbine is connected. `open_links` has each link's `opened_after`.
+pub data Status { is_connected: Bool = false, open_links: Map<LinkId, EntryId> = Map() }
+
+pub fn statuses(turbines: [Address]) -> Map<Address, Status> {
+  shared_state.read(Directory, state => {
+    var found = Map.of(turbines, turbine => (turbine, Status {}))
+    state.links.each((id, link) => {
+      for turbine in link.turbines {
+        edit status = found.get(turbine) else continue
+        status.is_connected = true
+        status.open_links[id] = link.opened_after
+      }
+    })
+
+    found
   })
 }
 

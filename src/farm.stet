@@ -2,7 +2,7 @@
 // comes from, so the two agree even after a crash, and a reply never has to read the log.
 import server/store
 import ./asdu { Address, Asdu }
-import ./directory { LinkId }
+import ./directory { LinkId, Status }
 import ./event_log { EntryId }
 import ./events { Object, Point }
 
@@ -16,6 +16,14 @@ pub data Reading {
   link: LinkId?,
   type_id: u8,
   element: List<u8>,
+}
+
+pub fn Reading.is_stale(self, turbine: Turbine, status: Status) -> Bool {
+  link = @link else return true
+  opened_after = status.open_links.get(link) else return true
+
+  // An entry from before the link opened came from an earlier server's link with the same id.
+  @entry <= opened_after or @entry < turbine.restart
 }
 
 // There can only be 65,534 turbines, but each can have millions of points.
@@ -66,4 +74,16 @@ pub fn Farm.apply(edit self, entry: EntryId, logged_at: Moment, link: LinkId?, g
   }
 
   @turbines.put(address, Turbine { last_logged_at: logged_at, restart })
+}
+
+// Returns a turbine's lowest points that come after one.
+pub fn Farm.readings_after(
+  self,
+  turbine: Address,
+  after: Point?,
+  limit: Size,
+) -> List<(Point, Reading)> {
+  first = if after is some(point) { point + 1 } else { 0 }
+  rows = @readings.all().under(turbine).from((turbine, Point.of(first) else return []))
+  rows.limit(limit).to_list().map((((_, point), reading)) => (point, reading))
 }

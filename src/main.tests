@@ -1102,6 +1102,140 @@ test "however the server is held up, a link is only tested t3 after its last fra
   })
 }
 
+// ## The farm's state
+
+// 09:00 and 08:00 on 2027-01-06.
+const at_nine = "00 00 00 09 66 01 1b"
+const at_eight = "00 00 00 08 66 01 1b"
+
+fn float_at(point: Int, value: F32, flags: Str = "00") -> Text {
+  "{spaced(u32(point).le_bytes()[..3])} {spaced(value.bits().le_bytes())} {flags}"
+}
+
+// `cause` also has the bits for a test and for a negative entry.
+fn reading(turbine: u8, point: Int, value: F32, cause: Str = "03") -> Text {
+  "0d 01 {cause} 00 {spaced([turbine])} 00 {float_at(point, value)}"
+}
+
+fn restart(turbine: u8, cause: Str = "04") -> Text {
+  "46 01 {cause} 00 {spaced([turbine])} 00 00 00 00 00"
+}
+
+// Sends ASDUs, numbered from `first`, on a link that has acknowledged one data frame. Returns what
+// the server sends.
+fn report(name: Str, first: Size, asdus: [Text]) -> Text {
+  send(name, List.filled_by(asdus.size, i => data(first + i, 1, asdus[i])).join(" "))
+}
+
+fn entry_time(id: Int) -> Text {
+  operator().get("/events?after={id - 1}").text_at("entries.0.logged_at")
+}
+
+// The points in a reply, each with its value, its entry and whether it's stale.
+fn points_at(path: Str, field: Str = "points") -> List<Text> {
+  reply = operator().get(path)
+  List.filled_by(reply.int_at("{field}.size"), i => {
+    parts = ["point", "value", "entry"].map(name => reply.json_at("{field}.{i}.{name}"))
+    age = if reply.json_at("{field}.{i}.is_stale") == "true" { "stale" } else { "fresh" }
+    "{parts[0]}={parts[1]} #{parts[2]} {age}"
+  })
+}
+
+fn points_of(turbine: Int) -> List<Text> { points_at("/turbines/{turbine}/state") }
+
+// The ticket's case 1.
+fn play_first_readings() {
+  open_link("A")
+  expect report("A", 0, [
+    reading(7, 100, 1500.5),
+    event(7, 1),
+    "24 01 03 00 07 00 {float_at(100, 1200.0)} {at_nine}",
+    "24 02 03 00 07 00 {float_at(100, 900.0)} {at_eight} {float_at(100, 0.0)} {at_eight}",
+  ]) == ""
+}
+
+test "a turbine's state has each point's last event, whatever that event's own time" {
+  with_server([], () => {
+    play_first_readings()
+    expect operator().get("/turbines/7/state").body
+      == [
+        `{"as_of":4,"turbine":7,"is_connected":true,"last_logged_at":"T4","points":[`,
+        `{"point":1,"kind":"single_point","value":true,"flags":[],`,
+        `"entry":2,"logged_at":"T2","is_stale":false},`,
+        `{"point":100,"kind":"float","value":0,"flags":[],"time":"2027-01-06T08:00:00.000",`,
+        `"entry":4,"logged_at":"T4","is_stale":false}]}`,
+      ].join("")
+        .replace(`"T2"`, "\"{entry_time(2)}\"")
+        .replace(`"T4"`, "\"{entry_time(4)}\"")
+  })
+}
+
+// Cases 1 and 2.
+fn play_entries_that_set_nothing() {
+  play_first_readings()
+  wait(1s)
+  short = reading(7, 100, 7.0).trim_suffix(" 00")
+  expect report("A", 4, [reading(7, 100, 5.0, "83"), reading(7, 100, 6.0, "43"), short]) == ""
+  expect report("A", 7, ["64 01 0a 00 07 00 00 00 00 14"]) == acknowledgment(8)
+  expect report("A", 8, [reading(0, 100, 9.0)]) == ""
+}
+
+test "entries that don't count change no point, and only a turbine with an entry is known" {
+  with_server([], () => {
+    play_entries_that_set_nothing()
+    expect points_of(7) == ["1=true #2 fresh", "100=0 #4 fresh"]
+    state = operator().get("/turbines/7/state")
+    expect state.int_at("as_of") == 9 and state.text_at("last_logged_at") == entry_time(8)
+    for turbine in [0, 8, 65_535, 65_543] {
+      expect operator().get("/turbines/{turbine}/state").status() == 404
+    }
+  })
+}
+
+test "a turbine's points come in pages, from the lowest to the highest that there can be" {
+  with_server([], () => {
+    open_link("a")
+    _ = report(
+      "a",
+      0,
+      [0xff_ffff, 256, 0, 1].map(point => reading(7, point, 1.0)) + [event(6, 9), event(8, 0)],
+    )
+    for (query, points, next) in [
+      ("limit=2", "0 1", some(1)),
+      ("limit=2&after=0", "1 256", some(256)),
+      ("limit=2&after=1", "256 16777215", none),
+      ("after=300", "16777215", none),
+    ] {
+      path = "/turbines/7/state?{query}"
+      expect points_at(path).map(text => copy text.cut('=').0).join(" ") == points
+      expect operator()
+        .get(path).body
+        .ends_with(if next is some(n) { "],\"next\":{n}}" } else { "]}" })
+    }
+
+    expect points_at("/turbines/7/state?after=16777215") == []
+    for query in [
+      "limit=0", "limit=1001", "limit=", "after=-1", "after=16777216", "after=x", "after=",
+    ] {
+      expect operator().get("/turbines/7/state?{query}").status() == 400
+    }
+
+    expect anonymous().get("/turbines/7/state").status() == 401
+  })
+}
+
+test "a value from before the server restarted is stale, though a new link has its link's id" {
+  with_server(["-w", "1"], () => {
+    open_link("before")
+    expect report("before", 0, [event(7, 1)]) == acknowledgment(1)
+    power_loss()
+    start([])
+    open_link("after")
+    expect report("after", 0, [event(7, 2)]) == acknowledgment(1)
+    expect points_of(7) == ["1=true #1 stale", "2=true #2 fresh"]
+  })
+}
+
 // ## Races and failures
 
 fn logged_from(turbine: u8) -> List<Text> { logged().filter(asdu => hex(asdu)[4] == turbine) }

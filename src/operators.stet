@@ -8,11 +8,13 @@ import ./asdu { Address }
 import ./directory { Connected }
 import ./event_log { Entry, EntryId, database }
 import ./events { Event }
+import ./farm_routes
 
 pub fn add_routes(edit router: http.Router<Text>) {
   router.read("GET /events", list_events)
   router.read("GET /turbines", list_turbines)
   router.write("POST /turbines/:turbine/interrogation", interrogate)
+  router.read("GET /turbines/:turbine/state", farm_routes.show_turbine)
 }
 
 // ## Turbines
@@ -37,7 +39,7 @@ fn interrogate(_: SignedIn<Text>, turbine: Address) -> Accepted<Requested> {
 
 // ## The log
 
-type PageSize = Int where 1 <= it <= 1_000
+pub type PageSize = Int where 1 <= it <= 1_000
 
 data EventQuery is http.Query { after: EntryId = 0, turbine: Address?, limit: PageSize = 100 }
 

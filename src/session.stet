@@ -38,7 +38,7 @@ pub fn run(edit connection: Connection, settings: Settings) {
   peer = "{connection.address() else fail listener.EndReason.closed}"
   Log.line("link to {peer} opened")
 
-  listing = directory.add(peer)
+  listing = directory.add(peer, event_log.database.state().last_id)
   var link = Link(settings, Clock.monotonic())
   exchange_frames(edit connection, edit link, listing) catch e {
     match e {

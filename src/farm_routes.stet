@@ -1,0 +1,101 @@
+// The routes that show the farm's current state.
+import error
+import format { Flat }
+import json { Json }
+import server/http { SignedIn }
+import ./asdu { Address }
+import ./directory { Status }
+import ./event_log { EntryId, database }
+import ./events { Flag, Object, Point, Value }
+import ./farm { Reading, Turbine }
+import ./operators { PageSize }
+
+// What the log says about a turbine, up to a reply's `as_of`.
+data Logged { turbine: Address, last_logged_at: Moment, readings: List<(Point, Reading)> }
+
+// A read asks for one row more than its page holds. This drops that row, and returns `next`.
+fn cut_page<T, K: Owned>(edit rows: List<T>, limit: PageSize, key: fn(T) -> K) -> K? {
+  if rows.size <= limit { return none }
+  rows.truncate(limit)
+  key(rows[limit - 1])
+}
+
+// ## One turbine
+
+pub data TurbineQuery { after: Point?, limit: PageSize = 100 }
+pub TurbineQuery is http.Query { null_is_none = false }
+
+pub data TurbinePage is Json { as_of: EntryId, turbine: Flat<TurbineView>, next: Point? }
+
+pub fn show_turbine(
+  _: SignedIn<Text>,
+  request: http.Request,
+  turbine: Address,
+  query: TurbineQuery,
+) -> TurbinePage {
+  (as_of, logged, next) = database.read(request, state => {
+    known = state.farm.turbines.get(turbine) else fail error.not_found("that turbine isn't known")
+    var readings = state.farm.readings_after(turbine, query.after, query.limit + 1)
+    last = cut_page(edit readings, query.limit, ((point, _)) => point)
+    (state.farm.as_of, Logged { turbine, last_logged_at: known.last_logged_at, readings }, last)
+  })
+
+  TurbinePage { as_of, turbine: Flat(views([logged])[0]), next }
+}
+
+// ## What a reply shows
+
+pub data TurbineView is Json {
+  turbine: Address,
+  is_connected: Bool,
+  last_logged_at: Moment,
+  points: List<PointView>,
+}
+
+pub data PointView is Json {
+  point: Point,
+  kind: Text,
+  value: Value,
+  flags: List<Flag>,
+  time: Text?,
+  entry: EntryId,
+  logged_at: Moment,
+  is_stale: Bool,
+}
+
+// A link can close, or a turbine restart, while the readings are read from the disk. So this looks
+// for both afterward, and doesn't wait.
+fn views(turbines: [Logged]) -> List<TurbineView> {
+  statuses = directory.statuses(turbines.map(logged => logged.turbine))
+  latest = database.state()
+  turbines.map(logged => {
+    known = latest.farm.turbines.get(logged.turbine) else panic("a turbine is never forgotten")
+    turbine_view(logged, known, statuses.get(logged.turbine) else panic("each has a status"))
+  })
+}
+
+fn turbine_view(logged: Logged, latest: Turbine, status: Status) -> TurbineView {
+  TurbineView {
+    turbine: logged.turbine,
+    is_connected: status.is_connected,
+    last_logged_at: logged.last_logged_at,
+    points: logged.readings.map(
+      ((point, reading)) => point_view(point, reading, reading.is_stale(latest, status))
+    ),
+  }
+}
+
+fn point_view(point: Point, reading: Reading, is_stale: Bool) -> PointView {
+  kind = events.kind_of(reading.type_id) else panic("a reading's type is known")
+  event = Object { point, element: reading.element }.decode(reading.type_id)
+  PointView {
+    point,
+    kind: kind.name,
+    value: event.value,
+    flags: event.flags,
+    time: event.time,
+    entry: reading.entry,
+    logged_at: reading.logged_at,
+    is_stale,
+  }
+}
