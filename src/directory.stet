@@ -1,5 +1,6 @@
 // Which turbines are on which open links, so that operators' requests can reach them. A turbine is
-// on a link once that link has carried an ASDU with its address.
+// on a link once that link has carried an ASDU with its address. It also has why each turbine's
+// last link closed.
 import json { Json }
 import shared_state { SharedState, Table, Tx, Visitor }
 import tasks
@@ -14,18 +15,33 @@ const request_added = tasks.Notify.new()
 // Links are numbered from 1 each time that the server starts.
 pub type LinkId = Int
 
+pub type Reason = overdue | bad_frame | hung_up | too_many_turbines | log_failed
+
+pub data Closed is Json { at: Moment, reason: Reason }
+
+// `unlisted` has the turbines whose ASDUs a link carried, but ended too soon to list.
+pub data Ending { reason: Reason, unlisted: List<Address> = [] }
+
 data OpenLink {
   peer: Text,
   opened_after: EntryId,  // the log's last entry when it opened
   turbines: Set<Address> = Set(),
   requests: List<Address> = [],  // the turbines to interrogate, until the link's session takes them
+  ending: Ending? = none,        // This is set while it sends its last acknowledgment.
 }
 
-pub type State { links: Table<LinkId, OpenLink> = Table(), last_id: LinkId = 0 }
+pub type State {
+  links: Table<LinkId, OpenLink> = Table(),
+  closings: Table<Address, Closed> = Table(),
+  last_id: LinkId = 0,
+}
 
 pub shared port Directory = SharedState<State>
 
-fn State.visit_tables(edit self, edit visitor: Visitor) { @links.visit(edit visitor) }
+fn State.visit_tables(edit self, edit visitor: Visitor) {
+  @links.visit(edit visitor)
+  @closings.visit(edit visitor)
+}
 
 pub fn new() -> SharedState<State> { shared_state.new(State {}, State.visit_tables) }
 
@@ -34,7 +50,7 @@ pub fn new() -> SharedState<State> { shared_state.new(State {}, State.visit_tabl
 // A link's place in the directory. It's removed however the session ends, even in a panic.
 pub unique type Listing { pub readonly id: LinkId, pub readonly peer: Text } cleanup remove(id)
 
-pub data TooManyTurbines {}
+pub data TooManyTurbines { unlisted: List<Address> }
 
 pub fn add(peer: Str, opened_after: EntryId) -> Listing {
   id = shared_state.change(Directory, (state, _) => {
@@ -47,7 +63,21 @@ pub fn add(peer: Str, opened_after: EntryId) -> Listing {
 }
 
 fn remove(id: LinkId) {
-  shared_state.change(Directory, (state, _) => state.links.remove(id))
+  at = Moment.from_ms(Clock.now().ms())  // It's as exact as the log's times.
+  shared_state.change(Directory, (state, _) => {
+    link = state.links.get(id) else return                 // A cleanup may run twice.
+    ending = link.ending else Ending { reason: :hung_up }  // A session that was stopped gave none.
+    for turbine in link.turbines.keys() + ending.unlisted {
+      state.closings.put(turbine, Closed { at, reason: ending.reason })
+    }
+
+    state.links.remove(id)
+  })
+}
+
+// From here on, the link's values are stale.
+pub fn Listing.end(self, ending: Ending) {
+  shared_state.change(Directory, (state, _) => state.links.at_to_edit(@id).ending = ending)
 }
 
 pub fn Listing.add_turbines(self, addresses: [Address]) fails TooManyTurbines {
@@ -63,7 +93,7 @@ pub fn Listing.add_turbines(self, addresses: [Address]) fails TooManyTurbines {
   shared_state.change(Directory, (state, _) => {
     edit link = state.links.at_to_edit(id)
     link.turbines.extend(added)
-    if link.turbines.size > max_turbines_per_link { fail TooManyTurbines {} }
+    if link.turbines.size > max_turbines_per_link { fail TooManyTurbines { unlisted: added } }
   })
 }
 
@@ -97,17 +127,23 @@ pub fn connected_turbines() -> List<Connected> {
   })
 }
 
-// How one turbine is connected. `open_links` has each link's `opened_after`.
-pub data Status { is_connected: Bool = false, open_links: Map<LinkId, EntryId> = Map() }
+// How one turbine is connected. `open_links` has the `opened_after` of each link that hasn't ended.
+pub data Status {
+  closed: Closed?,
+  is_connected: Bool = false,
+  open_links: Map<LinkId, EntryId> = Map(),
+}
 
 pub fn statuses(turbines: [Address]) -> Map<Address, Status> {
   shared_state.read(Directory, state => {
-    var found = Map.of(turbines, turbine => (turbine, Status {}))
+    var found =
+      Map.of(turbines, turbine => (turbine, Status { closed: state.closings.get(turbine) }))
     state.links.each((id, link) => {
       for turbine in link.turbines {
         edit status = found.get(turbine) else continue
         status.is_connected = true
-        status.open_links[id] = link.opened_after
+        status.closed = none
+        if link.ending is none { status.open_links[id] = link.opened_after }
       }
     })
 

@@ -4,7 +4,7 @@ import format { Flat }
 import json { Json }
 import server/http { SignedIn }
 import ./asdu { Address }
-import ./directory { Status }
+import ./directory { Closed, Status }
 import ./event_log { EntryId, database }
 import ./events { Flag, Object, Point, Value }
 import ./farm { Reading, Turbine }
@@ -48,6 +48,7 @@ pub fn show_turbine(
 pub data TurbineView is Json {
   turbine: Address,
   is_connected: Bool,
+  closed: Closed?,
   last_logged_at: Moment,
   points: List<PointView>,
 }
@@ -78,6 +79,7 @@ fn turbine_view(logged: Logged, latest: Turbine, status: Status) -> TurbineView 
   TurbineView {
     turbine: logged.turbine,
     is_connected: status.is_connected,
+    closed: status.closed,
     last_logged_at: logged.last_logged_at,
     points: logged.readings.map(
       ((point, reading)) => point_view(point, reading, reading.is_stale(latest, status))

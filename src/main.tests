@@ -633,6 +633,10 @@ test "a link may speak for 1,024 turbines, and closes after one more" {
     expect send("a", greetings[..1_024].join(" ")) == acknowledgment(1_024)
     expect ask(1_024) == 202 and send("a", "") != ""
     expect send("a", greetings[1_024]) == "{acknowledgment(1_025)} closed"
+    for turbine in [1, 1_025] {
+      expect standing(turbine) == "too_many_turbines"
+      expect points_of(turbine) == ["1=true #{turbine} stale"]
+    }
   })
 }
 
@@ -1233,6 +1237,87 @@ test "a value from before the server restarted is stale, though a new link has i
     open_link("after")
     expect report("after", 0, [event(7, 2)]) == acknowledgment(1)
     expect points_of(7) == ["1=true #1 stale", "2=true #2 fresh"]
+  })
+}
+
+// Returns "connected", or else why the turbine's last link closed.
+fn standing(turbine: Int) -> Text {
+  state = operator().get("/turbines/{turbine}/state")
+  is_connected = state.json_at("is_connected") == "true"
+  expect is_connected == connected().has(turbine)
+  if not state.contains(`"closed"`) {
+    return if is_connected { "connected" } else { "not seen" }
+  }
+
+  expect not is_connected
+  state.text_at("closed.reason")
+}
+
+test "a turbine's state says when and why its link closed, and its values are then stale" {
+  (text, seconds, reason) = each(
+    ("", 35, "overdue"),                                      // It answers no test,
+    ("68 04 43", 15, "overdue"),                              // stalls partway through a frame,
+    (test_request.repeat(unread_test_count), 15, "overdue"),  // or stops reading.
+    ("68 01", 0, "bad_frame"),
+    (events(7, 2, 3), 0, "bad_frame"),
+    (acknowledgment(2), 0, "bad_frame"),
+    (start_request, 0, "bad_frame"),
+  )
+
+  with_server(["-w", "1"], () => {
+    open_link("a")
+    since = checkpoint()
+    expect report("a", 0, [event(7, 1)]) == acknowledgment(1)
+    send_without_reading("a", text)
+    if seconds > 0 {
+      wait(1s * (seconds - 1))
+      expect standing(7) == "connected" and points_of(7) == ["1=true #1 fresh"]
+    }
+
+    wait(3s)
+    expect standing(7) == reason and points_of(7) == ["1=true #1 stale"]
+    at = time.parse(operator().get("/turbines/7/state").text_at("closed.at")) else panic("no time")
+    expect seconds * 1000 <= at.ms() - since.at <= seconds * 1000 + 500
+  })
+}
+
+test "a turbine has hung up if it closes its link, even partway through a frame or a reply" {
+  text = each("", "68 04 43", test_request.repeat(unread_test_count))
+  with_server(["-w", "1"], () => {
+    open_link("a")
+    expect report("a", 0, [event(7, 1)]) == acknowledgment(1)
+    send_without_reading("a", text)
+    wait(1s)
+    close("a")
+    wait(1s)
+    expect standing(7) == "hung_up" and points_of(7) == ["1=true #1 stale"]
+  })
+}
+
+test "a link that couldn't log a turbine's first event is still its last link" {
+  with_server(["-w", "1"], () => {
+    open_link("old")
+    expect report("old", 0, [event(7, 1)]) == acknowledgment(1)
+    expect send("old", "68 01") == "closed" and standing(7) == "bad_frame"
+
+    open_link("new")
+    set_disk_fault(:full)
+    expect report("new", 0, [event(7, 2)]) == "closed"
+    expect standing(7) == "log_failed" and points_of(7) == ["1=true #1 stale"]
+  })
+}
+
+test "a link's values are stale while its last acknowledgment waits for the turbine to read" {
+  with_server([], () => {
+    var turbine = TimedTurbine()
+    turbine.send_events(1)
+    turbine.send(test_request.repeat(65_536 / 6))  // The replies to these fill the connection.
+    wait(1s)
+    turbine.send("68 01")
+    wait(1s)
+    expect standing(7) == "connected" and points_of(7) == ["0=true #1 stale"]
+    wait(15s)
+    expect standing(7) == "bad_frame"
   })
 }
 

@@ -1,8 +1,9 @@
 // Runs one turbine's connection. It joins the link's rules to the socket and the log.
 import error
 import net
+import tasks
 import server/listener { Connection }
-import ./directory { Listing, TooManyTurbines }
+import ./directory { Ending, Listing, Reason, TooManyTurbines }
 import ./event_log
 import ./frames { Frame }
 import ./link { Arrival, Fault, Link, Lookahead, Settings }
@@ -42,10 +43,21 @@ pub fn run(edit connection: Connection, settings: Settings) {
   var link = Link(settings, Clock.monotonic())
   exchange_frames(edit connection, edit link, listing) catch e {
     match e {
-      Fault(fault) => Log.line("link to {peer} closed: {fault}")
-      TooManyTurbines(_) => Log.line("link to {peer} closed: it spoke for too many turbines")
-      error.Error(failure) => Log.line("link to {peer} closed: can't write the log: {failure}")
+      Fault(fault) => {
+        listing.end(Ending { reason: reason_for_fault(fault) })
+        Log.line("link to {peer} closed: {fault}")
+      }
+      TooManyTurbines(excess) => {
+        listing.end(Ending { reason: :too_many_turbines, unlisted: excess.unlisted })
+        Log.line("link to {peer} closed: it spoke for too many turbines")
+      }
+      error.Error(failure) => {
+        unlisted = link.incoming.unlogged.map(asdu => asdu.address())
+        listing.end(Ending { reason: :log_failed, unlisted })
+        Log.line("link to {peer} closed: can't write the log: {failure}")
+      }
       listener.EndReason(reason) => {
+        listing.end(Ending { reason: reason_for_end(connection, reason) })
         Log.line("link to {peer} closed: {reason}")
         if reason is :aborted { fail reason }
       }
@@ -56,6 +68,21 @@ pub fn run(edit connection: Connection, settings: Settings) {
   link.close()
   as_cleanup(() => send_due_frames(edit connection, edit link))  // A shutdown cancels this task.
   connection.mark_idle()
+}
+
+table reason_for_fault(fault: Fault) -> Reason {
+  :start_overdue or :acknowledgment_overdue or :test_reply_overdue => :overdue
+  :malformed_frame or :not_started or :unexpected(_)               => :bad_frame
+  :out_of_sequence(_, _) or :bad_acknowledgment(_)                 => :bad_frame
+}
+
+fn reason_for_end(connection: Connection, reason: listener.EndReason) -> Reason {
+  match reason {
+    :idle => :overdue  // It stalled partway through a frame.
+    // The listener says the same of a reset and of a turbine that has stopped reading.
+    :aborted if Net.peek(connection.socket) is not :broken and not tasks.is_canceled() => :overdue
+    :aborted | :closed | :draining | :full | :too_long | :stopped(_) => :hung_up
+  }
 }
 
 // The protocol has no frame that says why a connection ends.
