@@ -50,6 +50,11 @@ pub fn meaning(asdu: Asdu) -> Meaning {
   }
 }
 
+// It tests the kind first, to spare splitting every other ASDU into its objects.
+pub fn is_restart(asdu: Asdu) -> Bool {
+  events.kind(asdu) is some(:initialized) and meaning(asdu) is :restart
+}
+
 // Takes in the log's next entry.
 pub fn Farm.apply(edit self, entry: EntryId, logged_at: Moment, link: LinkId?, given: Asdu) {
   require entry == @as_of + 1

@@ -1321,6 +1321,32 @@ test "a link's values are stale while its last acknowledgment waits for the turb
   })
 }
 
+test "a restart makes only that turbine's earlier values stale, and it's asked on each of its links" {
+  with_server([], () => {
+    for name in ["old", "new", "other"] { open_link(name) }
+    expect report("old", 0, [event(7, 1)]) == "" and report("other", 0, [event(8, 1)]) == ""
+
+    // These share a write. The restart is the first that this link has carried for its turbine.
+    asdus = [event(9, 1), restart(7), event(7, 2), restart(0), restart(9, "44")]
+    expect report("new", 0, asdus) == data(1, 5, interrogation(7))
+    expect send("old", "") == data(1, 1, interrogation(7)) and send("other", "") == ""
+    expect points_of(7) == ["1=true #1 stale", "2=true #5 fresh"]
+    expect points_of(8) == ["1=true #2 fresh"] and points_of(9) == ["1=true #3 fresh"]
+  })
+}
+
+test "a restart that closes its link, as a turbine too many, is still asked about on another" {
+  with_server(["-w", "1024"], () => {
+    for name in ["own", "gateway"] { open_link(name) }
+    expect report("own", 0, [event(7, 1)]) == ""
+    others = List.filled_by(1_024, i => "01 01 03 00 {spaced(u16(i + 8).le_bytes())} 01 00 00 01")
+    expect report("gateway", 0, others) == acknowledgment(1_024)
+    expect report("gateway", 1_024, [restart(7)]) == "{acknowledgment(1_025)} closed"
+    expect send("own", "") == data(1, 1, interrogation(7))
+    expect standing(7) == "connected" and points_of(7) == ["1=true #1 stale"]
+  })
+}
+
 // ## Races and failures
 
 fn logged_from(turbine: u8) -> List<Text> { logged().filter(asdu => hex(asdu)[4] == turbine) }

@@ -3,8 +3,10 @@ import error
 import net
 import tasks
 import server/listener { Connection }
+import ./asdu { Address }
 import ./directory { Ending, Listing, Reason, TooManyTurbines }
 import ./event_log
+import ./farm
 import ./frames { Frame }
 import ./link { Arrival, Fault, Link, Lookahead, Settings }
 
@@ -327,9 +329,19 @@ fn log_received(edit link: Link, listing: Listing) {
 
   if link.incoming.unlogged.is_empty() { return }
   turbines = link.incoming.unlogged.map(asdu => asdu.address())
+  restarted = link.incoming.unlogged.filter(farm.is_restart).map(asdu => asdu.address())
   event_log.append(listing.peer, listing.id, link.incoming.unlogged)
   link.mark_logged()
-  listing.add_turbines(turbines)
+  listing.add_turbines(turbines) catch e {
+    interrogate(restarted)  // This link has to close, but they may be on others.
+    fail e
+  }
+
+  interrogate(restarted)
+}
+
+fn interrogate(turbines: [Address]) {
+  for turbine in turbines { _ = directory.request_interrogation(turbine) }
 }
 
 fn send_due_frames(edit connection: Connection, edit link: Link) {
