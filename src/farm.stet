@@ -92,3 +92,8 @@ pub fn Farm.readings_after(
   rows = @readings.all().under(turbine).from((turbine, Point.of(first) else return []))
   rows.limit(limit).to_list().map((((_, point), reading)) => (point, reading))
 }
+
+// Returns those of the points that a turbine has.
+pub fn Farm.readings_at(self, turbine: Address, points: [Point]) -> List<(Point, Reading)> {
+  points.filter_map(point => (point, try @readings.get((turbine, point))))
+}

@@ -43,6 +43,47 @@ pub fn show_turbine(
   TurbinePage { as_of, turbine: Flat(views([logged])[0]), next }
 }
 
+// ## The whole farm
+
+const max_named_points = 20
+
+// `points` is a list, as in "1,100".
+pub data FarmQuery { points: Text = "", after: Address?, limit: PageSize = 100 }
+pub FarmQuery is http.Query { null_is_none = false }
+
+pub data FarmPage is Json { as_of: EntryId, turbines: List<TurbineView>, next: Address? }
+
+pub fn show_farm(_: SignedIn<Text>, request: http.Request, query: FarmQuery) -> FarmPage {
+  points = parse_points(query.points)
+    else fail error.bad_request("points must be up to 20 numbers from 0 to 16777215, with commas")
+
+  (as_of, logged, next) = database.read(request, state => {
+    var known = state.farm.turbines.all().after(query.after).limit(query.limit + 1).to_list()
+    last = cut_page(edit known, query.limit, ((turbine, _)) => turbine)
+    found = known.map(((turbine, it)) => Logged {
+      turbine,
+      last_logged_at: it.last_logged_at,
+      readings: state.farm.readings_at(turbine, points),
+    })
+
+    (state.farm.as_of, found, last)
+  })
+
+  FarmPage { as_of, turbines: views(logged), next }
+}
+
+// Returns the points in rising order, each once.
+fn parse_points(text: Str) -> List<Point>? {
+  var points = List<Point>()
+  if text.is_empty() { return points }
+  for part in text.split(',') {
+    points.push_unique(try Point.of(try part.parse_digits(10)))
+    if points.size > max_named_points { return none }
+  }
+
+  points.sorted()
+}
+
 // ## What a reply shows
 
 pub data TurbineView is Json {

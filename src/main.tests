@@ -5,7 +5,7 @@ import net
 import tasks
 import time
 import server/scenarios {
-  Checkpoint, TestClient, anonymous, checkpoint, close, connect_to, power_loss, run_command,
+  Checkpoint, TestClient, anonymous, checkpoint, close, connect_to, kill, power_loss, run_command,
   send_sigterm, set_disk_fault, start, wait, write_bytes, write_bytes_until,
 }
 import ./helpers { hex }
@@ -1344,6 +1344,117 @@ test "a restart that closes its link, as a turbine too many, is still asked abou
     expect report("gateway", 1_024, [restart(7)]) == "{acknowledgment(1_025)} closed"
     expect send("own", "") == data(1, 1, interrogation(7))
     expect standing(7) == "connected" and points_of(7) == ["1=true #1 stale"]
+  })
+}
+
+// The turbines in a reply about the whole farm.
+fn turbines_at(path: Str) -> List<Int> {
+  reply = operator().get(path)
+  List.filled_by(reply.int_at("turbines.size"), i => reply.int_at("turbines.{i}.turbine"))
+}
+
+fn numbers_to(end: Size) -> Text { List.filled_by(end, i => "{i}").join(",") }
+
+test "the ticket's cases 1 to 7, in order" {
+  with_server([], () => {
+    expect operator().get("/state").body == `{"as_of":0,"turbines":[]}`
+    play_entries_that_set_nothing()
+
+    // 3
+    open_link("B")
+    invalid = "0d 01 03 00 08 00 {float_at(100, 700.0, "80")}"
+    expect report("B", 0, [invalid]) == ""
+    expect report("B", 2, [reading(8, 100, 800.0)]) == "{acknowledgment(1)} closed"
+    both = "/state?points=100,1,100"
+    farm = operator().get(both)
+    expect farm.int_at("as_of") == 10 and turbines_at(both) == [7, 8] and connected() == [7]
+    expect farm.json_at("turbines.0.is_connected") == "true"
+    expect points_at(both, "turbines.0.points") == ["1=true #2 fresh", "100=0 #4 fresh"]
+    closed_at = farm.text_at("turbines.1.closed.at")
+    expect closed_at.size == "2027-01-06T09:30:15.250Z".size
+    expect farm.json_at("turbines.1")
+      == [
+        `{"turbine":8,"is_connected":false,"closed":{"at":"END","reason":"bad_frame"},`,
+        `"last_logged_at":"T10","points":[{"point":100,"kind":"float","value":700,`,
+        `"flags":["invalid"],"entry":10,"logged_at":"T10","is_stale":true}]}`,
+      ].join("")
+        .replace("END", closed_at)
+        .replace(`"T10"`, "\"{entry_time(10)}\"")
+
+    // 4
+    open_link("C")
+    expect report("C", 0, ["0b 01 03 00 07 00 64 00 00 4c 04 00"]) == ""
+    close("A")
+    wait(1s)
+    expect standing(7) == "connected" and points_of(7) == ["1=true #2 stale", "100=1100 #11 fresh"]
+    expect operator().get("/turbines/7/state").text_at("points.1.kind") == "scaled"
+
+    // 5
+    expect report("C", 1, [restart(7, "84")]) == ""
+    expect points_of(7) == ["1=true #2 stale", "100=1100 #11 fresh"]
+    expect report("C", 2, [restart(7)]) == data(1, 3, interrogation(7))
+    expect points_of(7) == ["1=true #2 stale", "100=1100 #11 stale"]
+    expect send("C", data(3, 2, "01 01 03 00 07 00 01 00 00 00")) == ""
+    expect points_of(7) == ["1=false #14 fresh", "100=1100 #11 stale"]
+
+    // 6
+    expect points_at("/turbines/7/state?limit=1") == ["1=false #14 fresh"]
+    expect operator().get("/turbines/7/state?limit=1").int_at("next") == 1
+    expect points_at("/turbines/7/state?limit=1&after=1") == ["100=1100 #11 stale"]
+    expect not operator().get("/turbines/7/state?limit=1&after=1").contains(`"next"`)
+    expect turbines_at("/state?limit=1") == [7]
+    expect operator().get("/state?limit=1").body.ends_with(`"points":[]}],"next":7}`)
+    for query in ["limit=0", "points=x", "points=16777216", "points={numbers_to(21)}"] {
+      expect operator().get("/state?{query}").status() == 400
+    }
+
+    for path in ["/state", "/turbines/7/state"] { expect anonymous().get(path).status() == 401 }
+
+    // 7
+    expect send("C", "", 10s) == acknowledgment(4)
+    kill()
+    start([])
+    expect operator().get(both).int_at("as_of") == 14
+    expect points_at(both, "turbines.0.points") == ["1=false #14 stale", "100=1100 #11 stale"]
+    expect points_at(both, "turbines.1.points") == ["100=700 #10 stale"]
+    expect standing(7) == "not seen" and standing(8) == "not seen"
+
+    open_link("D")
+    expect report("D", 0, [reading(8, 100, 650.0)]) == ""
+    wait(34s)
+    expect standing(8) == "connected" and points_of(8) == ["100=650 #15 fresh"]
+    wait(1s)
+    expect standing(8) == "overdue" and points_of(8) == ["100=650 #15 stale"]
+  })
+}
+
+test "the farm comes in pages of 100 unless it's asked, and a bad value is refused" {
+  with_server(["-w", "101"], () => {
+    open_link("a")
+    expect report("a", 0, List.filled_by(101, i => event(u8(101 - i), 0))) == acknowledgment(101)
+    expect turbines_at("/state") == List.filled_by(100, i => i + 1)
+    expect operator().get("/state").int_at("next") == 100
+    for (query, count) in [
+      ("after=100", 1),
+      ("after=1", 100),
+      ("limit=1000&after=0", 101),
+      ("after=65535", 0),
+    ] {
+      expect turbines_at("/state?{query}").size == count
+      expect not operator().get("/state?{query}").contains(`"next"`)
+    }
+
+    for points in ["{numbers_to(20)}", "{numbers_to(20)},0", "16777215,0"] {
+      expect points_at("/state?points={points}", "turbines.0.points") == ["0=true #101 fresh"]
+    }
+
+    expect points_at("/state?points=", "turbines.0.points") == []
+    for query in [
+      "limit=1001", "after=65536", "after=-1", "after=", "points=-1", "points=1,", "points=1,,2",
+      "points=1.0", "points=99999999999999999999999",
+    ] {
+      expect operator().get("/state?{query}").status() == 400
+    }
   })
 }
 

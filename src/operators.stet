@@ -15,6 +15,7 @@ pub fn add_routes(edit router: http.Router<Text>) {
   router.read("GET /turbines", list_turbines)
   router.write("POST /turbines/:turbine/interrogation", interrogate)
   router.read("GET /turbines/:turbine/state", farm_routes.show_turbine)
+  router.read("GET /state", farm_routes.show_farm)
 }
 
 // ## Turbines
