@@ -1458,6 +1458,127 @@ test "the farm comes in pages of 100 unless it's asked, and a bad value is refus
   })
 }
 
+type OneOfTwo = Int where 0 <= it <= 1
+type Mark = plain | as_test | negative | cut_short
+
+type Step =
+  | values(link: OneOfTwo, turbine: OneOfTwo, points: (OneOfTwo, OneOfTwo), mark: Mark)
+  | restart(link: OneOfTwo, turbine: OneOfTwo, mark: Mark)
+  | hang_up(link: OneOfTwo)
+  | crash
+
+type Steps = List<Step> where it.size <= 10
+
+fn marked(asdu: Str, mark: Mark) -> Text {
+  var bytes = hex(asdu)
+  match mark {
+    :plain => {}
+    :as_test => bytes[2] |= 0x80
+    :negative => bytes[2] |= 0x40
+    :cut_short => _ = bytes.pop()
+  }
+
+  spaced(bytes)
+}
+
+// The ticket's rules, as plainly as they can be written. A step changes every value that it
+// affects.
+data ModelValue { value: Int, entry: Int, link: OneOfTwo, is_stale: Bool = false }
+
+type Model {
+  entries: Int = 0,
+  known: Set<Int> = Set(),
+  values: Map<(Int, Int), ModelValue> = Map(),
+  sent: Map<Int, Size> = Map(),  // how many frames each open link has sent
+}
+
+fn Model.log(edit self, link: OneOfTwo, turbine: Int, asdu: Str) {
+  if not @sent.has(link) { open_link("{link}") }
+  _ = send("{link}", data(@sent.get_or_insert(link, 0), 1, asdu))
+  @sent.get_or_insert(link, 0) += 1
+  @entries += 1
+  @known.add(turbine)
+}
+
+fn Model.hang_up(edit self, link: OneOfTwo) {
+  if @sent.swap_remove(link) is not none { close("{link}") }
+  wait(100ms)
+  for _, edit it in @values {
+    if it.link == link { it.is_stale = true }
+  }
+}
+
+fn Model.play(edit self, step: Step) {
+  match step {
+    :values(link, which, (first, second), mark) => {
+      (turbine, value) = (7 + which, @entries * 2)
+      body = "{float_at(first, F32(value))} {float_at(second, F32(value + 1))}"
+      @log(link, turbine, marked("0d 02 03 00 0{turbine} 00 {body}", mark))
+      if mark is not :plain { return }
+      @values[(turbine, first)] = ModelValue { value, entry: @entries, link }
+      @values[(turbine, second)] = ModelValue { value: value + 1, entry: @entries, link }
+    }
+    :restart(link, which, mark) => {
+      @log(link, 7 + which, marked(restart(u8(7 + which)), mark))
+      for (turbine, _), edit it in @values {
+        if turbine == 7 + which and mark is :plain { it.is_stale = true }
+      }
+    }
+    :hang_up(link) => @hang_up(link)
+    :crash => {
+      power_loss()
+      start([])
+      for link in 0..2 { @hang_up(link) }
+    }
+  }
+}
+
+fn Model.points_of(self, turbine: Int) -> List<Text> {
+  [0, 1].filter_map(point => {
+    it = try @values.get((turbine, point))
+    "{point}={it.value} #{it.entry} {if it.is_stale { "stale" } else { "fresh" }}"
+  })
+}
+
+test "both routes agree with a plain model, through restarts, hang-ups and crashes" (steps: Steps) {
+  set_time_limit(120s)
+  with_server(["-w", "1", "--t1", "1h", "--t3", "1h"], () => {
+    var model = Model {}
+    for step in steps {
+      model.play(step)
+      known = model.known.keys().sorted()
+      expect turbines_at("/state") == known
+      expect operator().get("/state").int_at("as_of") == model.entries
+      for i, turbine in known {
+        expect points_of(turbine) == model.points_of(turbine)
+        expect points_at("/state?points=1,0", "turbines.{i}.points") == model.points_of(turbine)
+      }
+    }
+  })
+}
+
+// Expects a reply about point 1 to be what the log says up to its `as_of`, which this returns. The
+// log has only floats at that point.
+fn expect_state_from_log(state: scenarios.Reply) -> Int {
+  log = operator().get("/events")
+  var last = Map<Int, Int>()
+  for i in 0..state.int_at("as_of") { last[log.int_at("entries.{i}.turbine")] = i }
+
+  expect state.int_at("turbines.size") == last.size
+  for at, turbine in last.keys().sorted() {
+    (i, point) = (last.get(turbine) else panic("it's a key"), "turbines.{at}.points.0")
+    expect state.int_at("turbines.{at}.turbine") == turbine
+    expect state.int_at("{point}.entry") == i + 1
+    expect state.json_at("{point}.value") == log.json_at("entries.{i}.events.0.value")
+  }
+
+  state.int_at("as_of")
+}
+
+fn two_readings(turbine: Int) -> List<Text> {
+  [1, 2].map(i => reading(u8(turbine), 1, F32(turbine * 10 + i)))
+}
+
 // ## Races and failures
 
 fn logged_from(turbine: u8) -> List<Text> { logged().filter(asdu => hex(asdu)[4] == turbine) }
@@ -1510,5 +1631,36 @@ test "whatever fails, every acknowledged event is in the log, once and in order"
         if reply.contains(acknowledgment(count)) { expect kept.size >= count }
       }
     }
+  })
+}
+
+test "a reply that races with turbines is the log up to its as_of, with all that was acknowledged" {
+  with_server(["-w", "1"], () => {
+    for turbine in 1..=2 { open_link("{turbine}") }
+    replies = simulate(only: [], () => tasks.map_index(4, i => {
+      if i < 2 {
+        expect report("{i + 1}", 0, two_readings(i + 1)) == acknowledgments(2)
+      }
+
+      operator().get("/state?points=1")
+    }))
+
+    for i, reply in replies {
+      _ = expect_state_from_log(reply)
+      if i < 2 { expect reply.contains("\"value\":{(i + 1) * 10 + 2}") }
+    }
+  })
+}
+
+test "whatever fails, the farm's state is what the log says, and is stale after a restart" {
+  with_server(["-w", "1"], () => {
+    for turbine in 1..=2 { open_link("{turbine}") }
+    _ = simulate(() => tasks.map_index(2, i => report("{i + 1}", 0, two_readings(i + 1))))
+    _ = expect_state_from_log(operator().get("/state?points=1"))
+
+    power_loss()
+    start([])
+    state = operator().get("/state?points=1")
+    expect expect_state_from_log(state) == logged().size and not state.contains(`"is_stale":false`)
   })
 }
