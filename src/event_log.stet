@@ -96,7 +96,7 @@ fn State.is_caught_up(self) -> Bool { @farm.as_of == @last_id }
 // The links that carried these entries are long closed.
 fn State.apply_old_entries(edit self, max_events: Size) {
   var event_count = 0
-  while not @is_caught_up() and event_count < max_events {
+  while @farm.as_of < @last_id and event_count < max_events {
     id = @farm.as_of + 1
     entry = @entries.get(id) else panic("the log has a gap")
     @farm.apply(id, entry.logged_at, none, entry.asdu)

@@ -4,10 +4,13 @@ import codec
 import net
 import tasks
 import time
+import server/rules
+import server/store
 import server/scenarios {
   Checkpoint, TestClient, anonymous, checkpoint, close, connect_to, kill, power_loss, run_command,
   send_sigterm, set_disk_fault, start, wait, write_bytes, write_bytes_until,
 }
+import ./asdu { Asdu }
 import ./helpers { hex }
 
 with scenarios
@@ -1662,5 +1665,78 @@ test "whatever fails, the farm's state is what the log says, and is stale after 
     start([])
     state = operator().get("/state?points=1")
     expect expect_state_from_log(state) == logged().size and not state.contains(`"is_stale":false`)
+  })
+}
+
+// ## A log from before the farm's state was kept
+
+// This is all that the store held then.
+type OldState {
+  entries: store.Table<Size, event_log.Entry, store.OnDisk> = store.Table(),
+  last_id: Size = 0,
+}
+
+OldState is store.Tables
+
+OldState is saved_state.Stored {
+  fn rules(_before: OldState, _after: OldState, edit _tx: saved_state.Tx) {}
+}
+
+fn write_old_log() {
+  old_database = saved_state.Database<OldState>.new()
+  asdus = [
+    reading(7, 1, 1.0),
+    reading(8, 1, 2.0),
+    reading(7, 1, 3.0),
+    restart(7),
+    reading(7, 1, 5.0, "83"),
+  ]
+  with saved_state.Store = saved_state_disk.open_in(old_database, "data") {
+    old_database.change(
+      rules.no_caller(),
+      (state, tx) => for text in asdus {
+        state.last_id += 1
+        asdu = Asdu { bytes: hex(text) }
+        state.entries.insert(state.last_id, event_log.Entry {
+          logged_at: tx.now,
+          peer: "10.0.0.1",
+          asdu,
+        })
+      },
+    )
+  }
+}
+
+fn either_build() -> u8 {
+  if Env.get("BUILD") != "old" { return main() }
+  write_old_log() catch _ { return 1 }
+  0
+}
+
+test "an older log shows its full state, whatever fails in its first start, and is then added to" {
+  variable = "OPERATOR_TOKENS=ann:{token}"
+  settings: List<Str> = [
+    "--listen",
+    "127.0.0.1:2404",
+    "--http",
+    "127.0.0.1:8090",
+    "-w",
+    "1",
+    "BUILD=old",
+    variable,
+  ]
+  scenarios.run(either_build, autostart: false, settings: settings, () => {
+    expect run_command("").exit_code == 0
+    simulate(() => start(["BUILD=new"]))
+    start([])  // The simulation may leave it stopped.
+
+    state = operator().get("/state?points=1")
+    expect state.int_at("as_of") == 5 and turbines_at("/state") == [7, 8]
+    expect state.text_at("turbines.0.last_logged_at") == entry_time(5)
+    expect points_of(7) == ["1=3 #3 stale"] and points_of(8) == ["1=2 #2 stale"]
+
+    open_link("a")
+    expect report("a", 0, [reading(7, 2, 6.0)]) == acknowledgment(1)
+    expect points_of(7) == ["1=3 #3 stale", "2=6 #6 fresh"]
   })
 }
