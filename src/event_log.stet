@@ -32,6 +32,10 @@ pub State is saved_state.Stored {
     entries_are_fixed = after.entries.all_old_rows(before.entries, _ => false)
     kept_entries = tx.keeps_rule("an entry is never changed or removed", entries_are_fixed)
     proved require kept_entries
+
+    is_applied = after.last_id == before.last_id or after.is_caught_up()
+    kept_farm = tx.keeps_rule("an entry is applied to the farm as it's logged", is_applied)
+    proved require kept_farm
   }
 }
 
@@ -75,6 +79,7 @@ spec fn State.is_extension_of(self, earlier: State, peer: Str, asdus: [Asdu]) ->
 
 fn State.add(edit self, now: Moment, peer: Str, link: LinkId, asdus: [Asdu]) {
   claim @is_extension_of(old self, peer, asdus)
+  claim @last_id == old @last_id or @is_caught_up()
 
   for asdu in asdus {
     @last_id += 1

@@ -30,6 +30,11 @@ pub fn run(edit connection: Connection, settings: Settings) {
     if exchange_frames failed { sender.phase is :closing }
   }
 
+  // Its values are stale before it waits to send that acknowledgment.
+  claim before send_due_frames(_) {
+    if exchange_frames failed { Listing.end called }
+  }
+
   // Nothing writes to the socket but `send`, and the calls that pass on what it has held back.
   claim never uses Net.write except [
     Connection.send,
