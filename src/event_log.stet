@@ -42,8 +42,8 @@ pub State is saved_state.Stored {
 pub const database = saved_state.Database<State>.new()
 
 // Each event in a change writes a row of the farm's, and other links' writes wait for it. So a
-// change takes no more ASDUs once it has this many events.
-pub const events_per_change = 10_000
+// change takes no more ASDUs once it has this many events. The store warns from 10,000 rows.
+pub const events_per_change = 5_000
 
 // Returns once the ASDUs are safely on disk. If it fails, they may or may not have been logged.
 pub fn append(peer: Str, link: LinkId, asdus: [Asdu]) {

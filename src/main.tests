@@ -730,7 +730,7 @@ test "a backlog of many points takes several writes, even if it fits in the wind
 
     page = operator().get("/events?after=1")
     times = List.filled_by(100, i => page.text_at("entries.{i}.logged_at"))
-    expect times.count(at => at == times[0]) == 79 and times[79] == times[99]  // 10,033 events
+    expect [0, 40, 80].map(i => times.count(at => at == times[i])) == [40, 40, 20]  // 5,080 events
   })
 }
 
@@ -1728,7 +1728,7 @@ test "an older log shows its full state, whatever fails in its first start, and 
   scenarios.run(either_build, autostart: false, settings: settings, () => {
     expect run_command("").exit_code == 0
     simulate(() => start(["BUILD=new"]))
-    start([])  // The simulation may leave it stopped.
+    start([])  // In some orders, the first `start` returns before the server has begun.
 
     state = operator().get("/state?points=1")
     expect state.int_at("as_of") == 5 and turbines_at("/state") == [7, 8]
