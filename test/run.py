@@ -21,11 +21,11 @@ WRAP = 32768
 
 
 @contextmanager
-def server(data, *flags):
+def server(data, *flags, **variables):
     process = subprocess.Popen(
         [os.environ["PROGRAM"], "--listen", f"127.0.0.1:{TURBINE_PORT}",
          "--http", f"127.0.0.1:{HTTP_PORT}", "--data", data, *flags],
-        env={**os.environ, "OPERATOR_TOKENS": f"ann:{TOKEN}"},
+        env={**os.environ, "OPERATOR_TOKENS": f"ann:{TOKEN}", **variables},
         stdout=subprocess.PIPE, stderr=open(f"{data}.log", "ab"))
     try:
         assert process.stdout.readline() and process.stdout.readline(), "the server didn't start"
@@ -115,6 +115,11 @@ def reading(turbine, power):
 def largest_asdu(turbine, point):
     """48 readings in 249 bytes."""
     return struct.pack("<BBBBHHx", 13, 0x80 | 48, 3, 0, turbine, point) + b"\0\x90\xbb\x44\xf1" * 48
+
+
+def most_points(turbine, first):
+    """127 single points in a row."""
+    return struct.pack("<BBBBH", 1, 0xFF, 3, 0, turbine) + first.to_bytes(3, "little") + b"\1" * 127
 
 
 PATIENT = ["--t1", "200s", "--t2", "100s", "--t3", "300s"]
@@ -209,9 +214,65 @@ def a_flood_with_no_reply_closes():
         assert Operator().call("GET", "/events?turbine=1&limit=1")["entries"]
 
 
+def millions_of_points_fit_and_hold_up_no_other_link():
+    count = 16_000  # of 127 points each
+    with ThreadPoolExecutor(1) as pool, server("points", "-w", "1000", *PATIENT, STET_MEMORY="128M"):
+        healthy, operator = Link(), Operator()
+        asdus = [most_points(1, i * 7919 % count * 127) for i in range(count)]  # in no order
+        flood = pool.submit(Link().send_in_windows, asdus, 1000)
+        while not flood.done():
+            began = time.monotonic()
+            healthy.send_in_windows([reading(2, i) for i in range(1000)], 1000)
+            assert time.monotonic() - began < 15, "that's over the usual t1"
+        flood.result()
+
+        last = count * 127 - 1
+        page = operator.call("GET", f"/turbines/1/state?limit=1000&after={last - 1001}")
+        assert [each["point"] for each in page["points"]] == list(range(last - 1000, last))
+        assert page["next"] == last - 1
+
+
+def the_largest_page_of_the_farm():
+    with server("state", "-w", "1000", *PATIENT):
+        link = Link()
+        link.send_in_windows([largest_asdu(turbine, 0) for turbine in range(1, 1001)], 1000)
+        points = ",".join(str(point) for point in range(20))
+        page = Operator().call("GET", f"/state?limit=1000&points={points}")
+        assert page["as_of"] == 1000 and "next" not in page
+        assert [len(turbine["points"]) for turbine in page["turbines"]] == [20] * 1000
+
+
+def a_reset_is_told_from_a_turbine_that_stops_reading():
+    def stop_reading(turbine):
+        link = Link()
+        link.send_in_windows([reading(turbine, 0)], 1)
+        link.socket.settimeout(1)
+        with suppress(socket.timeout, ConnectionError):
+            while True:
+                link.write([b"\x43\0\0\0"] * 10_000)
+        return link
+
+    def reason(turbine):
+        deadline = time.monotonic() + 30
+        while (state := Operator().call("GET", f"/turbines/{turbine}/state"))["is_connected"]:
+            assert time.monotonic() < deadline
+            time.sleep(0.1)
+        return state["closed"]["reason"]
+
+    with server("reset", "-w", "1", "--t1", "6s", "--t2", "1s", "--t3", "300s"):
+        link = stop_reading(1)
+        assert reason(1) == "overdue"
+
+        link = stop_reading(2)
+        link.input.close()
+        link.socket.close()  # It has input that's unread, so this is a reset.
+        assert reason(2) == "hung_up"
+
+
 for check in [a_farm_loses_nothing_in_a_kill, the_largest_receive_window_wraps,
               the_largest_send_window_wraps, a_silent_link_closes, a_reply_behind_a_burst_counts,
-              a_flood_with_no_reply_closes]:
+              a_flood_with_no_reply_closes, millions_of_points_fit_and_hold_up_no_other_link,
+              the_largest_page_of_the_farm, a_reset_is_told_from_a_turbine_that_stops_reading]:
     began = time.monotonic()
     check()
     print(f"{check.__name__}: {time.monotonic() - began:.1f} s")
