@@ -31,6 +31,7 @@ Then, within 15 seconds, since this turbine never acknowledges anything:
     curl -s -H "Authorization: Bearer $TOKEN" localhost:8080/turbines
     curl -s -H "Authorization: Bearer $TOKEN" -X POST localhost:8080/turbines/7/interrogation
     curl -s -H "Authorization: Bearer $TOKEN" 'localhost:8080/events?turbine=7'
+    curl -s -H "Authorization: Bearer $TOKEN" localhost:8080/turbines/7/state
 
 ## For operators
 A turbine's number is its common address, from 1 to 65,534. The server learns it from what a link carries, so there's no list to keep, and a gateway can speak for several turbines.
@@ -40,6 +41,8 @@ A turbine's number is its common address, from 1 to 65,534. The server learns it
 | `GET /turbines` | Lists the connected turbines, each with its link's IP address |
 | `POST /turbines/7/interrogation` | Asks turbine 7 for its current state. It replies 202 with `{"after":41}`, and the turbine's answer follows that entry in the log. It's 404 if the turbine isn't connected |
 | `GET /events?turbine=7&after=41&limit=100` | Lists the log, oldest first, and up to 1,000 entries at a time. Each parameter is optional. To read on, pass the reply's `next` as `after` |
+| `GET /turbines/7/state?after=99&limit=100` | Shows turbine 7's last value for each of its points, in rising order. It's 404 until the log has an entry from it |
+| `GET /state?points=1,100&after=6&limit=100` | Shows every known turbine in the same way, in rising order, each with just the points that are named, up to 20 |
 
 An entry is one data frame's contents (an ASDU), with its events decoded and its exact bytes in hex:
 
@@ -48,6 +51,20 @@ An entry is one data frame's contents (an ASDU), with its events decoded and its
      "events":[{"point":100,"value":1500.5,"flags":[]}],"asdu":"0d01030007006400000090bb4400"}
 
 A shutdown is usually a single or double point, and power a float or a scaled value. The turbine's own point list says which point means what.
+
+### The farm's state
+    {"as_of":41,"turbine":7,"is_connected":true,"last_logged_at":"2027-01-06T09:30:15.250Z",
+     "points":[{"point":100,"kind":"float","value":1500.5,"flags":[],"entry":40,
+                "logged_at":"2027-01-06T09:30:14.000Z","is_stale":false}]}
+
+`/state` replies `{"as_of":41,"turbines":[…]}`. Each parameter is optional, and `limit` is from 1 to 1,000. A reply has `next` only if more remain, to pass as `after`.
+
+- A reply is what the log says up to the entry `as_of`, so `/events?after=41` follows on from it. `last_logged_at` is that of the turbine's last entry of any sort.
+- A point has its last event in the log, whatever that event's kind, cause, flags or own time. Entries that are tests, are negative or can't be decoded don't count, and `interrogation` and `initialized` entries set no point.
+- A value is stale once the link that carried it has closed, so all are after the server restarts. It's also stale once its turbine has restarted, which an `initialized` entry says. The server then interrogates that turbine.
+- A turbine that isn't connected has `"closed":{"at":…,"reason":…}`, unless none of its links has closed since the server started. The reason is `overdue` (a late reply, a stall partway through a frame, or not reading), `bad_frame`, `hung_up` (closed by the turbine, or broken), `too_many_turbines` or `log_failed`.
+
+The points are kept on disk, and each event writes a row, at about 200,000 a second. The first start on a log from before they were kept reads it all, which took 3 s for 400,000 entries. The earlier build won't open the log after that, so back it up first if you may go back.
 
 ## What's implemented
 - Data (I), acknowledgment (S) and control (U) frames, with STARTDT and with TESTFR in both directions.
@@ -63,6 +80,12 @@ These are proved for every window size and count of frames, and so across wrapar
 - No frame acknowledges an ASDU until a write of that ASDU to the log has succeeded.
 - A write is one change to the store, which adds just its ASDUs to the end of the log, each once and in order. A link never tries a failed write again. That the store keeps a change through a crash, a power failure or a disk fault is only tested.
 - No change to the store alters or removes an entry. That's also checked on every write.
+
+**The farm's state**
+- Every change that logs entries leaves the farm's state applied up to the last of them. That entries are applied one at a time, with none skipped, is checked on every call.
+- An entry changes nothing of another turbine's, and one that's a test or is negative changes no point. It makes its turbine known and sets its last time, unless its address is 0 or 65,535.
+- When an entry's events are stored, each of their points gets the last one, and every other point keeps what it had. Which entries have events to store or mean a restart, and what those events are, is only tested.
+- A value is fresh exactly when its link is among its turbine's open ones, and its entry is after that link opened and not before the turbine's last restart. A link that fails says that it has ended before it waits to send its last acknowledgment. That the routes then find the right links and restart is only tested.
 
 **Windows and sequence numbers**
 - The data frames that are sent and not acknowledged never exceed the send window, and an acknowledgment frees just the frames that it means.
@@ -88,6 +111,8 @@ The rest is only tested:
 - That a bad link closes no other.
 - That a link starts data transfer, answers a turbine's tests, sends its interrogations, and acknowledges what it has logged before it closes.
 - That a link closes if its turbine stops reading or stalls partway through a frame, and that its waiting interrogations are dropped when it closes.
+- That a reply about the farm's state is what the log says up to `as_of`, through crashes and races, and on an older log. A plain model checks both routes.
+- Why a link is said to have closed, that a restarted turbine is interrogated, and that millions of points neither use up the memory nor cost another turbine its link. That replies and starts stay fast as the log grows was only measured by hand.
 - That the options reach the links, shutting down, decoding, and the operators' routes.
 
 The tests' turbines were written from the same knowledge of the standard as the server, and it hasn't met a real controller.
