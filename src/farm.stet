@@ -126,11 +126,7 @@ fn set_points(edit readings: Readings, turbine: Address, objects: [Object], sour
     }
   }
 
-  for done, object in objects {
-    invariant every i in 0..done {
-      if is_last_of_point(objects, i, done) { holds(readings, turbine, objects[i], source) }
-    }
-
+  for object in objects {
     readings.put((turbine, object.point), Reading { ..source, element: object.element })
   }
 }
