@@ -1,7 +1,7 @@
 # Notes
 
 ## Open questions about the spec
-None.
+Should a reconnection close an old link that still answers? The ticket on reconnecting says that the old link goes, but rule 5 says that a turbine which answers in time keeps its link. Closing it would also cut off a gateway's other turbines, which rule 6 forbids when the new link is a bad one that uses their address. The ticket names neither rule, so they win: the old link is tested at once, and goes unless it answers within t1. If it should go regardless, those rules have to change.
 
 ## Rules that must always hold
 1. An event is never acknowledged before it's logged, and it then stays in the log, even if the power fails.
@@ -15,6 +15,8 @@ None.
 9. A value is never shown as fresh once its link has closed or its turbine has restarted.
 10. A turbine may report any number of points, without using up the memory or costing another its link.
 11. Neither a reply about the farm's state nor a start gets noticeably slower as the log grows, except for the first start on a log from before that state was kept.
+12. Once a turbine has reconnected, its dead link is gone within t1 and a second, unless the server is held up.
+13. A reconnection never closes the new link, and never loses an event that was acknowledged.
 
 ## Other rules
 - The turbines dial, and the server listens and is the controlling station. In IEC 60870-5-104 that station usually dials, so a controller has to be set up to connect out.
@@ -25,14 +27,17 @@ None.
 - A link also closes after a malformed frame, a numbered frame before the start is confirmed, an acknowledgment that goes back or runs ahead, a STARTDT request or any STOPDT from the turbine, or a failure to write the log. A stray test reply or start confirmation is ignored.
 - A link closes if the turbine stalls for t1 partway through a frame, or stops reading for t1.
 - Before a link closes, even at a shutdown, the server acknowledges what it has logged, if the connection still works. A shutdown lets the write that's under way finish, and leaves any backlog unlogged and unacknowledged. A write that outlasts the shutdown's 8 s or so may be logged and not acknowledged.
-- While a link waits for the disk, or for its turbine to read, it handles no frames or timers. So its acknowledgment, test reply, interrogation or closing can be late, but a backlog of events only delays an interrogation or an overdue link's closing by one write. A reply that has reached this machine by the end of that wait counts as in time, even behind other frames, up to 8 MiB of them. If it hasn't, the link closes without logging or acknowledging those frames.
-- Only a test reply answers a test. Any whole frame restarts t3, from when it's read. A test waits until the socket's input has been read, so it's never sooner than t3 after the last frame arrived, and after a hold-up it can be later.
+- While a link waits for the disk, or for its turbine to read, it handles no frames or timers. So its acknowledgment, test, test reply, interrogation or closing can be late, but a backlog of events only delays an interrogation, an old link's test or an overdue link's closing by one write. A reply that has reached this machine by the end of that wait counts as in time, even behind other frames, up to 8 MiB of them. If it hasn't, the link closes without logging or acknowledging those frames.
+- Only a test reply answers a test. Any whole frame restarts t3, from when it's read. The test of a quiet link waits until the socket's input has been read, so it's never sooner than t3 after the last frame arrived, and after a hold-up it can be later.
 - A timer may be anything over 0s and up to 48h.
 - An ASDU whose size doesn't match its header is logged and acknowledged, and shown without `events`. Closing the link would only make the turbine send it again.
 - A kind or a cause that has no name here is shown as its number, and a float that isn't finite as "NaN", "Infinity" or "-Infinity".
 - An event's `time` is the turbine's own, with no zone, in the years 2000 to 2099. One that doesn't exist is left out, and the event is flagged `time_invalid`.
 - An interrogation waits while the send window is full, and a repeat of one that's waiting is sent once. It's dropped if its link closes first. Once it's acknowledged, there's no time limit on the answer.
-- A turbine that's on several links, as after it reconnects, is listed and asked on each.
+- A turbine has reconnected when its first entry on a link is logged while it's still listed on links that opened earlier, which are its old links. Any entry counts, from any IP address, even one that closes the new link as a turbine too many. Addresses 0 and 65,535 never count, and nor does an ASDU whose write failed.
+- Each old link is tested at once, however long t3 is and however lately it was heard from, and even if the new link has closed. Without a reply in t1, it closes as `overdue`. One that ends sooner for another reason keeps that reason, so it's `hung_up` if the test is met with a reset.
+- A link has one test at a time. If an old link already has one waiting, that keeps its deadline. Its reply may be from before the reconnection, so another test follows it, with a t1 of its own.
+- A turbine that's on several links, as when its old link answers or hasn't closed yet, is listed and asked on each.
 - A link closes once it has spoken for more than 1,024 turbines.
 - A link has closed once the server finds that it has to end. So a hang-up during a write, or behind a backlog, counts from when the server reaches it. The link's values are stale from then, though it's listed until its last acknowledgment has been sent or given up on.
 - A turbine's `closed` is about the last link to close that carried one of its ASDUs, even one that couldn't be logged or that was a turbine too many. A link that ends for a reason with no name of its own, such as a shutdown, is `hung_up`.
