@@ -52,6 +52,7 @@ pub type Link {
   pub readonly outgoing: SendWindow,
   last_heard_at: MonotonicTime,
   test_sent_at: MonotonicTime? = none,  // This is set until the test is answered.
+  is_test_requested: Bool = false,      // This is set until the next test is sent.
   test_replies_owed: Size = 0,
 
   // The turbines to ask for their state once there's room in the send window. A link begins by
@@ -73,6 +74,11 @@ pub type Link {
     @outgoing == old @outgoing
       and @test_sent_at == old @test_sent_at
       and (@phase == old @phase or @phase is :closing)
+  }
+
+  // A request for a test is never forgotten or made up, whatever arrives.
+  claim every method except [request_test, next_frame] {
+    @is_test_requested == old @is_test_requested
   }
 
 pub fn Link.new(settings: Settings, now: MonotonicTime) -> Link {
@@ -188,6 +194,10 @@ pub fn Link.interrogate_each(edit self, turbines: [Address]) {
   for turbine in turbines { @interrogate(turbine) }
 }
 
+// Tests the link without waiting for t3. A test that's already waiting keeps its deadline, but
+// won't do for this one, since its reply may have been sent before now.
+pub fn Link.request_test(edit self) { @is_test_requested = true }
+
 // Returns the next frame that's due, and counts it as sent. `is_caught_up` says that no input is
 // waiting in the socket, where there might be a frame that restarts t3.
 pub fn Link.next_frame(edit self, now: MonotonicTime, is_caught_up: Bool) -> Frame? {
@@ -222,9 +232,19 @@ pub fn Link.next_frame(edit self, now: MonotonicTime, is_caught_up: Bool) -> Fra
     @test_sent_at == old @test_sent_at
   }
 
-  // A link is tested once it's known to have been quiet for t3, and no sooner.
-  claim if result is some(:control(:test_request)) { is_caught_up and (old self).needs_test(now) }
+  // A link is tested once it's known to have been quiet for t3, and no sooner unless it's asked.
+  claim if result is some(:control(:test_request)) {
+    old @is_test_requested or (is_caught_up and (old self).needs_test(now))
+  }
+
   claim if result is none and is_caught_up and @phase is not :closing { not @needs_test(now) }
+
+  // A request is met by one test, which waits for nothing but an earlier test's reply.
+  claim @is_test_requested
+    == (old @is_test_requested and result is not some(:control(:test_request)))
+  claim if result is none and @is_test_requested and @phase is not :closing {
+    @test_sent_at is not none
+  }
 
   // Once its events are logged, none is left unacknowledged after t2.
   claim if result is none and @incoming.unlogged.is_empty() { not @needs_acknowledgment(now) }
@@ -248,8 +268,9 @@ pub fn Link.next_frame(edit self, now: MonotonicTime, is_caught_up: Bool) -> Fra
     return :control(:test_reply)
   }
 
-  if is_caught_up and @test_time() is some(due) and now >= due {
+  if @test_time() is some(due) and (@is_test_requested or (is_caught_up and now >= due)) {
     @test_sent_at = now
+    @is_test_requested = false
     return :control(:test_request)
   }
 

@@ -7,7 +7,14 @@ const t1 = 15s
 const t2 = 10s
 const t3 = 20s
 
-type Step = send_event | log | ask(u8) | acknowledge(u8) | answer_test | pass_seconds(u8)
+type Step =
+  | send_event
+  | log
+  | ask(u8)
+  | acknowledge(u8)
+  | request_test
+  | answer_test
+  | pass_seconds(u8)
 
 type Trial {
   link: Link,
@@ -20,6 +27,7 @@ type Trial {
   requests_received: Int = 0,
   request_times: List<MonotonicTime> = [],  // for those that the turbine hasn't acknowledged
   tested_at: MonotonicTime? = none,
+  is_test_owed: Bool = false,  // One has been requested since the last was sent.
 }
 
 fn Trial.new(send_window: WindowSize, receive_window: WindowSize) -> Trial {
@@ -51,6 +59,10 @@ fn Trial.take_step(edit self, step: Step) {
     :acknowledge(count) => {
       @request_times.remove_range(0, min(Int(count), @request_times.size))
       @send(:acknowledgment(@expects()))
+    }
+    :request_test => {
+      @link.request_test()
+      @is_test_owed = true
     }
     :answer_test => {
       @tested_at = none
@@ -96,7 +108,7 @@ fn Trial.pass_time(edit self, time: Duration) {
   expect @link.wake_time() > @now
   @now = min(@now + time, @link.wake_time())
   expect @event_times.all(since => @now <= since + t2)
-  expect @tested_at is not none or @now <= @last_sent_at + t3
+  expect @tested_at is not none or (@now <= @last_sent_at + t3 and not @is_test_owed)
 
   var awaited = copy @request_times
   if @tested_at is some(since) { awaited.push(since) }
@@ -123,8 +135,10 @@ fn Trial.read_frames(edit self) {
       }
       :acknowledgment(expects) => @read_acknowledgment(expects)
       :control(control) => {
-        expect control == :test_request and @tested_at is none and @now >= @last_sent_at + t3
+        expect control == :test_request and @tested_at is none
+        expect @is_test_owed or @now >= @last_sent_at + t3
         @tested_at = @now
+        @is_test_owed = false
       }
     }
   }
@@ -164,6 +178,13 @@ test "a busy link keeps to both windows while its numbers wrap around" {
       else => :ask(u8(rng.below(256)))
     })
   }
+}
+
+test "a test that's requested waits for neither unread input nor room in the send window" {
+  var trial = Trial(1, 8)
+  expect trial.link.outgoing.is_full()
+  trial.link.request_test()
+  expect trial.link.next_frame(trial.now, is_caught_up: false) == :control(:test_request)
 }
 
 // ## Looking ahead
