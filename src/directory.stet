@@ -1,6 +1,6 @@
-// Which turbines are on which open links, so that operators' requests can reach them. A turbine is
-// on a link once that link has carried an ASDU with its address. It also has why each turbine's
-// last link closed.
+// Which turbines are on which open links, so that operators' requests can reach them, and so that a
+// turbine's old links are tested when it reconnects. A turbine is on a link once that link has
+// carried an ASDU with its address. It also has why each turbine's last link closed.
 import json { Json }
 import shared_state { SharedState, Table, Tx, Visitor }
 import tasks
@@ -12,7 +12,7 @@ pub const max_turbines_per_link = 1_024
 
 const request_added = tasks.Notify.new()
 
-// Links are numbered from 1 each time that the server starts.
+// Links are numbered in the order that they open, from 1 each time that the server starts.
 pub type LinkId = Int
 
 pub type Reason = overdue | bad_frame | hung_up | too_many_turbines | log_failed
@@ -22,12 +22,15 @@ pub data Closed is Json { at: Moment, reason: Reason }
 // `unlisted` has the turbines whose ASDUs a link carried, but ended too soon to list.
 pub data Ending { reason: Reason, unlisted: List<Address> = [] }
 
+// What a link has been asked to send.
+pub data Requests { interrogations: List<Address> = [], has_test: Bool = false }
+
 data OpenLink {
   peer: Text,
   opened_after: EntryId,  // the log's last entry when it opened
   turbines: Set<Address> = Set(),
-  requests: List<Address> = [],  // the turbines to interrogate, until the link's session takes them
-  ending: Ending? = none,        // This is set while it sends its last acknowledgment.
+  requests: Requests = Requests {},  // These wait here until the link's session takes them.
+  ending: Ending? = none,            // This is set while it sends its last acknowledgment.
 }
 
 pub type State {
@@ -90,6 +93,8 @@ pub fn Listing.add_turbines(self, addresses: [Address]) fails TooManyTurbines {
 
   if added.is_empty() { return }
 
+  // This is a change of its own, since a turbine that's one too many has still reconnected.
+  shared_state.change(Directory, (state, tx) => state.test_old_links(edit tx, id, added))
   shared_state.change(Directory, (state, _) => {
     edit link = state.links.at_to_edit(id)
     link.turbines.extend(added)
@@ -97,18 +102,31 @@ pub fn Listing.add_turbines(self, addresses: [Address]) fails TooManyTurbines {
   })
 }
 
+// An old link may be alive, as a gateway's is when one of its turbines moves. So it's only tested,
+// and closes as any link does if the reply is overdue.
+fn State.test_old_links(edit self, edit tx: Tx, new_id: LinkId, added: [Address]) {
+  ids = @links.keys_where(
+    (id, link) => id < new_id and added.any(turbine => link.turbines.has(turbine))
+  )
+
+  for id in ids {
+    @links.at_to_edit(id).requests.has_test = true
+    tx.wake_all(request_added.derive(id))
+  }
+}
+
 // This is woken when `has_requests` may have become true.
 pub fn Listing.notify(self) -> tasks.Notify { request_added.derive(@id) }
 
 pub fn Listing.has_requests(self) -> Bool {
-  shared_state.read(Directory, state => not state.links.at(@id).requests.is_empty())
+  shared_state.read(Directory, state => state.links.at(@id).requests != Requests {})
 }
 
-pub fn Listing.take_requests(self) -> List<Address> {
-  if not @has_requests() { return [] }
+pub fn Listing.take_requests(self) -> Requests {
+  if not @has_requests() { return Requests {} }
   shared_state.change(
     Directory,
-    (state, _) => replace(edit state.links.at_to_edit(@id).requests, []),
+    (state, _) => replace(edit state.links.at_to_edit(@id).requests, Requests {}),
   )
 }
 
@@ -160,7 +178,7 @@ pub fn request_interrogation(turbine: Address) -> Bool {
 fn State.add_request(edit self, edit tx: Tx, turbine: Address) -> Bool {
   ids = @links.keys_where((_, link) => link.turbines.has(turbine))
   for id in ids {
-    @links.at_to_edit(id).requests.push_unique(turbine)
+    @links.at_to_edit(id).requests.interrogations.push_unique(turbine)
     tx.wake_all(request_added.derive(id))
   }
 

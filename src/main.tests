@@ -2,6 +2,7 @@
 // by hand, so that they share nothing with the server's own code for that.
 import codec
 import net
+import sim
 import tasks
 import time
 import server/rules
@@ -1332,7 +1333,8 @@ test "a restart makes only that turbine's earlier values stale, and it's asked o
     // These share a write. The restart is the first that this link has carried for its turbine.
     asdus = [event(9, 1), restart(7), event(7, 2), restart(0), restart(9, "44")]
     expect report("new", 0, asdus) == data(1, 5, interrogation(7))
-    expect send("old", "") == data(1, 1, interrogation(7)) and send("other", "") == ""
+    expect send("old", "") == "{test_request} {data(1, 1, interrogation(7))}"
+    expect send("other", "") == ""
     expect points_of(7) == ["1=true #1 stale", "2=true #5 fresh"]
     expect points_of(8) == ["1=true #2 fresh"] and points_of(9) == ["1=true #3 fresh"]
   })
@@ -1345,7 +1347,7 @@ test "a restart that closes its link, as a turbine too many, is still asked abou
     others = List.filled_by(1_024, i => "01 01 03 00 {spaced(u16(i + 8).le_bytes())} 01 00 00 01")
     expect report("gateway", 0, others) == acknowledgment(1_024)
     expect report("gateway", 1_024, [restart(7)]) == "{acknowledgment(1_025)} closed"
-    expect send("own", "") == data(1, 1, interrogation(7))
+    expect send("own", "") == "{test_request} {data(1, 1, interrogation(7))}"
     expect standing(7) == "connected" and points_of(7) == ["1=true #1 stale"]
   })
 }
@@ -1580,6 +1582,101 @@ fn expect_state_from_log(state: scenarios.Reply) -> Int {
 
 fn two_readings(turbine: Int) -> List<Text> {
   [1, 2].map(i => reading(u8(turbine), 1, F32(turbine * 10 + i)))
+}
+
+// ## Reconnecting
+
+const short_timers: List<Str> = ["--t1", "2s", "--t2", "1s", "--t3", "60s"]
+
+// Opens a link that carries these ASDUs, and waits for their acknowledgment.
+fn open_link_with(name: Str, asdus: [Text]) {
+  open_link(name)
+  expect report(name, 0, asdus) == "" and send(name, "", 1h) == acknowledgment(asdus.size)
+}
+
+fn wait_until(since: Checkpoint, elapsed: Duration) {
+  wait(elapsed - 1ms * (checkpoint().at - since.at))
+}
+
+fn expect_dropped(name: Str) { expect send(name, "") == "{test_request} closed" }
+
+test "the cases 1 to 6 of reconnecting, in order" {
+  with_server(short_timers, () => {
+    // 1
+    open_link_with("A", [event(7, 1), reading(7, 100, 1500.5)])
+    open_link("B")
+    var since = checkpoint()
+    expect report("B", 0, [reading(7, 100, 1200.0)]) == ""
+    wait_until(since, 3s)
+    expect connected() == [7] and since.was_logged("closed: a test reply was overdue")
+    expect_dropped("A")
+    expect operator().get("/turbines/7/state").int_at("as_of") == 3 and logged().size == 3
+    expect standing(7) == "connected" and points_of(7) == ["1=true #1 stale", "100=1200 #3 fresh"]
+    expect ask(7) == 202
+    expect send("B", "") == "{acknowledgment(1)} {data(1, 1, interrogation(7))}"
+    expect send("B", acknowledgment(2), 10s) == ""
+
+    // 2
+    open_link_with("C", [reading(8, 100, 1.0)])
+    for name in ["D", "E"] { open_link(name) }
+    since = checkpoint()
+    expect report("D", 0, [reading(8, 100, 2.0)]) == ""  // This takes half a second.
+    expect report("E", 0, [reading(8, 100, 3.0)]) == ""
+    wait_until(since, 3s)
+    expect connected() == [7, 8]
+    expect_dropped("C")
+    expect send("D", "") == "{test_request} {acknowledgment(1)} closed"
+    expect send("E", "") == acknowledgment(1)
+
+    // 3
+    open_link_with("F", [reading(9, 100, 700.0)])
+    open_link("G")
+    since = checkpoint()
+    expect report("G", 0, [reading(9, 100, 1.0).trim_suffix(" 00")]) == ""
+    wait_until(since, 3s)
+    expect standing(9) == "connected" and points_of(9) == ["100=700 #7 stale"]
+    expect_dropped("F")
+
+    // 4
+    open_link_with("H", [reading(10, 1, 1.0)])
+    open_link("J")
+    since = checkpoint()
+    expect send("J", data(0, 1, reading(10, 2, 2.0)), 10ms) == ""
+    close("J")
+    wait_until(since, 3s)
+    expect standing(10) == "overdue" and points_of(10) == ["1=1 #9 stale", "2=2 #10 stale"]
+    expect_dropped("H")
+
+    // 5
+    no_turbines = [reading(0, 1, 1.0), "0d 01 03 00 ff ff {float_at(1, 1.0)}"]
+    open_link_with("K", [reading(11, 1, 1.0)] + no_turbines)
+    open_link_with("L", [reading(12, 1, 1.0)] + no_turbines)
+    expect send("K", "", 10s) == "" and send("L", "") == "" and points_of(11) == ["1=1 #11 fresh"]
+
+    // 6
+    open_link("M")
+    open_link_with("N", [reading(13, 1, 1.0)])
+    expect report("M", 0, [reading(13, 1, 2.0)]) == ""
+    expect send("N", "", 10s) == "" and send("M", "") == acknowledgment(1)
+    expect connected() == [7, 8, 9, 11, 12, 13, 13]
+  })
+}
+
+// The first is case 7.
+test "a dead link is gone t1 after its turbine's first entry of any sort on a new one" {
+  sim.set_max_delay(0ms)  // So the entry is logged as it's sent.
+  asdu =
+    each(reading(7, 1, 2.0), reading(7, 1, 2.0, "83"), reading(7, 1, 2.0, "43"), "7e0003000700")
+  with_server([], () => {
+    for name in ["old", "new"] { open_link(name) }
+    expect report("old", 0, [reading(7, 1, 1.0)]) == ""
+    since = checkpoint()
+    send_without_reading("new", data(0, 1, asdu))
+    expect_at(since, 0, "old", test_request)
+    expect send("old", "", 1h) == acknowledgment(1)
+    expect_at(since, 15, "old", "closed")
+    expect connected() == [7] and send("new", "") == acknowledgment(1)
+  })
 }
 
 // ## Races and failures

@@ -173,16 +173,18 @@ fn run_round(
   link.check_replies(read_at)
 }
 
-// Stops at a shutdown, and otherwise sends operators' requests and the link's own frames.
+// Stops at a shutdown, and otherwise sends what has been requested and the link's own frames.
 fn do_what_is_due(edit connection: Connection, edit link: Link, listing: Listing) {
   // A busy link is never idle, so a shutdown would otherwise wait for it.
   if listener.is_draining() { fail listener.EndReason.draining }
 
-  link.interrogate_each(listing.take_requests())
+  requests = listing.take_requests()
+  link.interrogate_each(requests.interrogations)
+  if requests.has_test { link.request_test() }
   send_due_frames(edit connection, edit link)
 }
 
-// Waits for a whole frame or an operator's request.
+// Waits for a whole frame or a request.
 fn wait_for_work(
   edit connection: Connection,
   listing: Listing,
