@@ -1679,6 +1679,124 @@ test "a dead link is gone t1 after its turbine's first entry of any sort on a ne
   })
 }
 
+test "an old link that answers stays open, as a gateway's must, and is tested just once" {
+  with_server(["-w", "1", "--t3", "1h"], () => {
+    for name in ["gateway", "new"] { open_link(name) }
+    expect report("gateway", 0, [event(7, 1), event(8, 1)]) == acknowledgments(2)
+    expect report("new", 0, [event(7, 2)]) == acknowledgment(1)
+    expect send("gateway", "") == test_request
+    wait(14s)
+    expect send("gateway", test_reply) == ""
+
+    // Only a turbine's first entry on a link is a reconnection.
+    expect report("new", 1, [event(7, 3)]) == acknowledgment(2)
+    expect report("gateway", 2, [event(7, 4)]) == acknowledgment(3)
+    expect send("gateway", "", 1m) == "" and send("new", "") == ""
+    expect connected() == [7, 7, 8] and points_of(8) == ["1=true #2 fresh"]
+
+    // It's tested again for its other turbine.
+    expect report("new", 2, [event(8, 2)]) == acknowledgment(3)
+    wait(16s)
+    expect_dropped("gateway")
+  })
+}
+
+test "an old link that sends events and no reply closes, and what it logged is acknowledged" {
+  with_server(["-k", "1"], () => {
+    for name in ["old", "new"] { open_link(name) }
+    expect report("old", 0, [event(7, 0)]) == ""
+    since = checkpoint()
+    expect report("new", 0, [event(7, 9)]) == "" and send("old", "") == test_request
+    expect send("old", "", 1h) == acknowledgment(1)
+    expect ask(7) == 202 and send("old", "") == data(1, 1, interrogation(7))
+    expect ask(7) == 202  // This one waits for room in the window.
+
+    wait_until(since, 14s)
+    expect report("old", 1, [event(7, 1)]) == ""
+    wait_until(since, 15.1s)
+    expect connected() == [7] and send("old", "") == "{acknowledgment(2)} closed"
+    expect points_of(7) == ["0=true #1 stale", "1=true #3 stale", "9=true #2 fresh"]
+  })
+}
+
+test "a test that's already waiting keeps its deadline, and its reply doesn't save a dead link" {
+  is_answered = each(false, true)
+  with_server(["-w", "1"], () => {
+    _ = open_link_awaiting("old", :test_reply)
+    tested = checkpoint()
+    expect report("old", 0, [event(7, 1)]) == acknowledgment(1)
+    wait(5s)
+    open_link("new")
+    reconnected = checkpoint()
+    expect report("new", 0, [event(7, 2)]) == acknowledgment(1)
+    expect send("old", if is_answered { test_reply } else { "" })
+      == if is_answered { test_request } else { "" }
+
+    if is_answered { wait_until(reconnected, 14.5s) } else { wait_until(tested, 14.5s) }
+    expect connected() == [7, 7]
+    wait(1s)
+    expect connected() == [7] and send("old", "") == "closed"
+  })
+}
+
+test "an old link that ends sooner keeps its own reason" {
+  reason = each("bad_frame", "hung_up")
+  with_server(["-w", "1"], () => {
+    for name in ["old", "new"] {
+      open_link(name)
+      expect report(name, 0, [event(7, 1)]) == acknowledgment(1)
+    }
+
+    close("new")
+    expect send("old", "") == test_request
+    if reason == "hung_up" { close("old") } else { send_without_reading("old", "68 01") }
+    wait(1s)
+    expect standing(7) == reason
+  })
+}
+
+test "a turbine that's one too many for its new link has still reconnected" {
+  with_server(["-w", "1025", "--t1", "2s", "--t2", "1s"], () => {
+    open_link_with("old", [event(7, 1)])
+    open_link("gateway")
+    others = List.filled_by(1_024, i => "01 01 03 00 {spaced(u16(i + 8).le_bytes())} 01 00 00 01")
+    expect report("gateway", 0, others + [event(7, 2)]) == "{acknowledgment(1_025)} closed"
+    wait(2s)
+    expect standing(7) == "overdue"
+    expect_dropped("old")
+  })
+}
+
+test "an event that isn't logged is no reconnection" {
+  with_server(short_timers, () => {
+    open_link_with("old", [event(7, 1)])
+    for name in ["out of sequence", "no room"] { open_link(name) }
+    expect report("out of sequence", 1, [event(7, 2)]) == "closed"
+    set_disk_fault(:full)
+    expect report("no room", 0, [event(7, 2)]) == "closed"
+    expect send("old", "", 10s) == ""
+  })
+}
+
+test "an old link's test doesn't wait for its backlog, and a reply behind that counts" {
+  is_answered = each(false, true)
+  with_server(["-w", "1", "--t1", "3s", "--t2", "1s"], () => {
+    for name in ["old", "new"] { open_link(name) }
+    expect report("old", 0, [event(7, 0)]) == acknowledgment(1)
+    set_disk_fault(:slow(200ms))
+    send_without_reading("old", events(7, 1, 40))
+    since = checkpoint()
+    send_without_reading("new", events(7, 0, 1))
+    wait_until(since, 1s)
+    expect write_bytes_until("old", [], 0s, _ => true).bytes().contains(hex(test_request))
+
+    if is_answered { send_without_reading("old", test_reply) }
+    wait_until(since, 4s)
+    expect connected() == if is_answered { [7, 7] } else { [7] }
+    expect read_through("old", acknowledgment(40)).ends_with("closed") != is_answered
+  })
+}
+
 // ## Races and failures
 
 fn logged_from(turbine: u8) -> List<Text> { logged().filter(asdu => hex(asdu)[4] == turbine) }
