@@ -1797,7 +1797,126 @@ test "an old link's test doesn't wait for its backlog, and a reply behind that c
   })
 }
 
+type OneOfThree = Int where 0 <= it <= 2
+
+// A link opens at its first move. `turbine` is an address, so 0 is no turbine.
+type Move =
+  | open(link: OneOfThree)
+  | entry(link: OneOfThree, turbine: OneOfThree)
+  | go_dead(link: OneOfThree)
+  | hang_up(link: OneOfThree)
+
+type Moves = List<Move> where it.size <= 12
+
+// The rules for reconnecting, as plainly as they can be written.
+data ModelLink {
+  name: Text,
+  sent: Size = 0,
+  turbines: Set<Int> = Set(),
+  is_dead: Bool = false,
+  is_tested: Bool = false,
+}
+
+// The open links, oldest first.
+type LinksModel { links: List<ModelLink> = [] }
+
+fn LinksModel.find_or_open(edit self, name: Str) -> Size {
+  if @links.find_where(link => link.name == name) is some(at) { return at }
+  open_link(name)
+  @links.push(ModelLink { name })
+  @links.size - 1
+}
+
+fn LinksModel.log(edit self, at: Size, turbine: OneOfThree) {
+  sent = @links[at].sent
+  expect report(@links[at].name, sent, [event(u8(turbine), 1)]) == acknowledgment(sent + 1)
+  @links[at].sent += 1
+  is_first = turbine != 0 and @links[at].turbines.add(turbine)
+
+  for i, edit link in @links {
+    is_old = is_first and i < at and link.turbines.has(turbine)
+    expect send(link.name, "") == if is_old and not link.is_tested { test_request } else { "" }
+    if is_old and link.is_dead { link.is_tested = true }
+    if is_old and not link.is_dead { expect send(link.name, test_reply) == "" }
+  }
+}
+
+fn LinksModel.play(edit self, move: Move) {
+  match move {
+    :open(link) => _ = @find_or_open("{link}")
+    :entry(link, turbine) => {
+      at = @find_or_open("{link}")
+      if not @links[at].is_dead { @log(at, turbine) }
+    }
+    :go_dead(link) => {
+      at = @find_or_open("{link}")
+      @links[at].is_dead = true
+    }
+    :hang_up(link) => {
+      at = @find_or_open("{link}")
+      close(@links.remove(at).name)
+    }
+  }
+}
+
+test "just the dead links of turbines that have reconnected are dropped, as a plain model says" (
+  moves: Moves,
+) {
+  set_time_limit(120s)
+  with_server(["-w", "1", "--t1", "60s", "--t3", "1h"], () => {
+    var model = LinksModel {}
+    _ = model.find_or_open("0")
+    model.log(0, 1)                         // So most runs have a reconnection.
+    for move in moves { model.play(move) }  // These take less than t1.
+
+    wait(61s)
+    for link in model.links {
+      expect send(link.name, "") == if link.is_tested { "closed" } else { "" }
+    }
+
+    kept = model.links.filter(link => not link.is_tested)
+    expect connected() == kept.flat_map(link => link.turbines.keys()).sorted()
+  })
+}
+
 // ## Races and failures
+
+test "when a turbine reconnects on several links at once, the old one goes and the newest stays" {
+  with_server(["-w", "1", "--t3", "1h"], () => {
+    for name in ["0", "1", "2"] { open_link(name) }
+    expect report("0", 0, [event(7, 9)]) == acknowledgment(1)
+    replies = simulate(
+      only: [],
+      () => tasks.map_index(3, i => report("{i}", if i == 0 { 1 } else { 0 }, [event(7, i)])),
+    )
+
+    wait(15s)
+    expect replies[0].contains(acknowledgment(2)) and replies[0].contains(test_request)
+    expect send("0", "") == "closed"
+    expect replies[2] == acknowledgment(1) and send("2", "") == ""
+
+    // The middle link is only an old one if its entry came before the newest's.
+    expect send("1", "") == if replies[1].contains(test_request) { "closed" } else { "" }
+    expect logged().sorted() == [0, 1, 2, 9].map(point => event(7, point))
+  })
+}
+
+test "whatever fails as a turbine reconnects, no event that was acknowledged is lost" {
+  with_server(["-w", "1", "--t3", "1h"], () => {
+    for name in ["0", "1"] { open_link(name) }
+    expect report("0", 0, [event(7, 9)]) == acknowledgment(1)
+    replies = simulate(() => tasks.map_index(2, i => send("{i}", data(1 - i, 1, event(7, i)), 5s)))
+
+    wait(16s)
+    if replies[1].contains(acknowledgment(1)) { expect connected().size <= 1 }
+    power_loss()
+    start([])
+    expect logged().has(event(7, 9))
+    for i, reply in replies {
+      if reply.contains(acknowledgment(2 - i)) { expect logged().has(event(7, i)) }
+    }
+  })
+}
 
 fn logged_from(turbine: u8) -> List<Text> { logged().filter(asdu => hex(asdu)[4] == turbine) }
 

@@ -269,10 +269,39 @@ def a_reset_is_told_from_a_turbine_that_stops_reading():
         assert reason(2) == "hung_up"
 
 
+def a_farm_and_its_gateways_reconnect():
+    def connect(turbines):
+        link = Link()
+        link.send_in_windows([reading(turbine, 0) for turbine in turbines], 1024)
+        return link
+
+    def reconnect(turbines):
+        dead, alive = connect(turbines), connect(turbines[:1])
+        logged_by = time.monotonic()
+        new = connect(turbines)
+        assert dead.read() == alive.read() == b"\x43\0\0\0"
+        alive.write([b"\x83\0\0\0"])
+        assert dead.input.read() == b""
+        assert time.monotonic() - logged_by < 6
+        return alive, new
+
+    farm = [[turbine] for turbine in range(1, 101)]
+    gateways = [range(first, first + 1024) for first in (1000, 65535 - 1024)]
+    with server("reconnect", "-w", "1024", "--t1", "5s", "--t2", "200ms", "--t3", "300s"):
+        with ThreadPoolExecutor(len(farm + gateways)) as pool:
+            kept = list(pool.map(reconnect, farm + gateways))
+        time.sleep(1)  # By now, a test that was sent on one of these would be overdue.
+        for links in kept:
+            for link in links:
+                link.expect_nothing_but_a_test_reply()
+        assert len(Operator().call("GET", "/turbines")["turbines"]) == 2 * 100 + 2 * 1025
+
+
 for check in [a_farm_loses_nothing_in_a_kill, the_largest_receive_window_wraps,
               the_largest_send_window_wraps, a_silent_link_closes, a_reply_behind_a_burst_counts,
               a_flood_with_no_reply_closes, millions_of_points_fit_and_hold_up_no_other_link,
-              the_largest_page_of_the_farm, a_reset_is_told_from_a_turbine_that_stops_reading]:
+              the_largest_page_of_the_farm, a_reset_is_told_from_a_turbine_that_stops_reading,
+              a_farm_and_its_gateways_reconnect]:
     began = time.monotonic()
     check()
     print(f"{check.__name__}: {time.monotonic() - began:.1f} s")
