@@ -105,10 +105,8 @@ pub fn Listing.add_turbines(self, addresses: [Address]) fails TooManyTurbines {
 // An old link may be alive, as a gateway's is when one of its turbines moves. So it's only tested,
 // and closes as any link does if the reply is overdue.
 fn State.test_old_links(edit self, edit tx: Tx, new_id: LinkId, added: [Address]) {
-  ids = @links.keys_where(
-    (id, link) => id < new_id and added.any(turbine => link.turbines.has(turbine))
-  )
-
+  turbines = Set.of(added)  // One write may name a turbine thousands of times.
+  ids = @links.keys_where((id, link) => id < new_id and link.turbines.has_any(turbines))
   for id in ids {
     @links.at_to_edit(id).requests.has_test = true
     tx.wake_all(request_added.derive(id))
@@ -174,7 +172,7 @@ pub fn request_interrogation(turbine: Address) -> Bool {
   shared_state.change(Directory, (state, tx) => state.add_request(edit tx, turbine))
 }
 
-// A turbine that has reconnected is on two links until the dead one times out, so ask on each.
+// A turbine that has reconnected stays on its old link until that closes, so ask on each.
 fn State.add_request(edit self, edit tx: Tx, turbine: Address) -> Bool {
   ids = @links.keys_where((_, link) => link.turbines.has(turbine))
   for id in ids {
