@@ -105,12 +105,46 @@ pub fn Listing.add_turbines(self, addresses: [Address]) fails TooManyTurbines {
 // An old link may be alive, as a gateway's is when one of its turbines moves. So it's only tested,
 // and closes as any link does if the reply is overdue.
 fn State.test_old_links(edit self, edit tx: Tx, new_id: LinkId, added: [Address]) {
+  // A link is asked for a test exactly when it opened earlier and has one of these turbines.
+  // Nothing else changes, so the new link isn't touched, and none is ended here.
+  claim every id: LinkId {
+    if (old @links).get(id) is some(link)
+        and id < new_id
+        and any turbine in added { link.turbines.has(turbine) } {
+      identical(@links.get(id), some(link.with_test_requested()))
+    } else {
+      identical(@links.get(id), (old @links).get(id))
+    }
+  }
+
   turbines = Set.of(added)  // One write may name a turbine thousands of times.
   ids = @links.keys_where((id, link) => id < new_id and link.turbines.has_any(turbines))
-  for id in ids {
+  prove every id in ids {
+    @links.get(id) is some(link) and id < new_id and link.turbines.has_any(turbines)
+  }
+
+  prove every id: LinkId {
+    if @links.get(id) is some(link) and id < new_id and link.turbines.has_any(turbines) {
+      ids.has(id)
+    }
+  }
+
+  for at, id in ids {
+    invariant every other: LinkId {
+      if ids[..at].has(other) and (old @links).get(other) is some(link) {
+        identical(@links.get(other), some(link.with_test_requested()))
+      } else {
+        identical(@links.get(other), (old @links).get(other))
+      }
+    }
+
     @links.at_to_edit(id).requests.has_test = true
     tx.wake_all(request_added.derive(id))
   }
+}
+
+spec fn OpenLink.with_test_requested(self) -> OpenLink {
+  OpenLink { ..self, requests: Requests { ..@requests, has_test: true } }
 }
 
 // This is woken when `has_requests` may have become true.

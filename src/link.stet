@@ -83,6 +83,7 @@ pub type Link {
 
 pub fn Link.new(settings: Settings, now: MonotonicTime) -> Link {
   claim result.settings == settings and not result.incoming.is_full()
+  claim not result.has_test_under_way()
 
   Link {
     settings,
@@ -296,6 +297,12 @@ pub spec fn Link.is_overdue(self, now: MonotonicTime) -> Bool {
     or (@test_sent_at is some(tested_at) and now >= tested_at + timeout)
     or any sent_at in @outgoing.sent_at { now >= sent_at + timeout }
 }
+
+// Whether a test has been sent and not answered, so that it will be overdue within t1.
+pub spec fn Link.awaits_test_reply(self) -> Bool { @test_sent_at is not none }
+
+// Whether a test is waiting to be sent or answered.
+pub spec fn Link.has_test_under_way(self) -> Bool { @is_test_requested or @awaits_test_reply() }
 
 spec fn Link.needs_acknowledgment(self, now: MonotonicTime) -> Bool {
   any received_at in @incoming.received_at { now >= received_at + @settings.acknowledge_within }

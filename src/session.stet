@@ -175,6 +175,14 @@ fn run_round(
 
 // Stops at a shutdown, and otherwise sends what has been requested and the link's own frames.
 fn do_what_is_due(edit connection: Connection, edit link: Link, listing: Listing) {
+  // An open link that's asked for a test is left waiting for a test's reply.
+  claim if succeeds and link.phase is not :closing {
+    last Listing.take_requests returned taken and if taken.has_test { link.awaits_test_reply() }
+  }
+
+  // No other link is tested early.
+  claim before Link.request_test(_) { last Listing.take_requests returned taken and taken.has_test }
+
   // A busy link is never idle, so a shutdown would otherwise wait for it.
   if listener.is_draining() { fail listener.EndReason.draining }
 
@@ -361,7 +369,16 @@ fn send_due_frames(edit connection: Connection, edit link: Link) {
   claim if succeeds { last Link.next_frame returned none }
   claim if succeeds and old link.incoming.unlogged.is_empty() { not link.incoming.is_full() }
 
-  while send_batch(edit connection, edit link) { connection.flush() }
+  // A test that was requested is sent, unless one is already waiting for its reply.
+  claim if succeeds and link.phase is not :closing and (old link).has_test_under_way() {
+    link.awaits_test_reply()
+  }
+
+  while send_batch(edit connection, edit link) {
+    invariant if (old link).has_test_under_way() { link.has_test_under_way() }
+
+    connection.flush()
+  }
 }
 
 // Returns whether any frames were due. The connection may hold them back until it's flushed.
@@ -376,8 +393,15 @@ fn send_batch(edit connection: Connection, edit link: Link) -> Bool {
   claim if succeeds { Link.next_frame.calls.size == Connection.send.calls.size + 1 }
   claim if succeeds { result == (Connection.send called) }
 
+  // A test that was requested is sent, unless one is already waiting for its reply.
+  claim if succeeds and link.phase is not :closing and (old link).has_test_under_way() {
+    link.awaits_test_reply()
+  }
+
   var has_sent = false
   while link.next_frame(Clock.monotonic(), is_socket_empty(connection)) is some(frame) {
+    invariant if (old link).has_test_under_way() { link.has_test_under_way() }
+
     connection.send(frame.encode())
     has_sent = true
   }
