@@ -52,6 +52,9 @@ An entry is one data frame's contents (an ASDU), with its events decoded and its
 
 A shutdown is usually a single or double point, and power a float or a scaled value. The turbine's own point list says which point means what.
 
+### When a turbine reconnects
+A turbine has reconnected when its first entry on a link is logged while it's still listed on links that opened earlier. The server tests each of those at once, however long t3 is. A dead one closes as `overdue` within t1 and a second, unless the server is held up, and its values become stale. One that answers in time stays open, since it may be a gateway's, and the turbine is then listed on both.
+
 ### The farm's state
     {"as_of":41,"turbine":7,"is_connected":true,"last_logged_at":"2027-01-06T09:30:15.250Z",
      "points":[{"point":100,"kind":"float","value":1500.5,"flags":[],"entry":40,
@@ -96,12 +99,16 @@ These are proved for every window size and count of frames, and so across wrapar
 **Timers and closing.** A link works in rounds: it sends what's due, waits, and handles what has arrived.
 - The check for overdue replies fails exactly when a data frame, a test or the start has gone t1 without its reply. On an open link, only that reply ends the wait.
 - However much a turbine sends, its link only gets another round if no reply was overdue at some time after this round's wait.
-- However long a link's backlog is, it looks for a shutdown and for operators' requests before each write to the log.
+- However long a link's backlog is, it looks for a shutdown and for requests to interrogate or test before each write to the log.
 - After a malformed frame, a refused one or an overdue reply, a link takes in no more frames, has no more rounds, and sends nothing but an acknowledgment. That its socket then closes is only tested.
-- In each round, an open link sends a test if it has been quiet for t3, has no test waiting and has no input in its socket, and never otherwise. If its events are all logged, it also acknowledges any that have waited t2. That it's told the right time, and whether its socket has input, is only tested.
+- In each round, an open link sends a test if it has been quiet for t3, has no test waiting and has no input in its socket. It sends no other test unless it's asked for one. If its events are all logged, it also acknowledges any that have waited t2. That it's told the right time, and whether its socket has input, is only tested.
 - However many writes come between them, all the events that a round takes in start t2 at the same time. That this is no later than they arrived is only tested.
 - After any wait for its turbine to read, a link looks again at what's due, and sends it.
 - A link never asks to wait for input beyond t1, t2 or t3, except for a millisecond at a time to look at its socket. How long a round really takes isn't proved, and a slow disk makes it late.
+
+**Reconnecting**
+- Given the turbines that are new on a link, the search for their old links asks for a test on exactly those that opened earlier and list one of them. It changes nothing else about any link, so it leaves the new one alone. That it's run for each first entry and no other, and that it wakes the old links, is only tested.
+- An open link that picks up such a request sends a test before it next waits for input, unless an earlier test is still unanswered. It keeps the request until it has sent one, whatever arrives. That a dead link is then gone within t1 and a second is only tested.
 
 The rest is only tested:
 - That t2 counts from an event's arrival, even during a hold-up, and that an acknowledgment is early by no more than the hold-up.
@@ -109,6 +116,7 @@ The rest is only tested:
 - That a turbine which answers in time keeps its link. The check is proved, but finding a reply that's queued behind other frames isn't, and one behind more than the socket holds can be missed.
 - That a link whose reply is overdue closes partway through a backlog, without finishing its round.
 - That a bad link closes no other.
+- That a reconnection drops just the dead old links, which a plain model checks, and that the new link stays open through races.
 - That a link starts data transfer, answers a turbine's tests, sends its interrogations, and acknowledges what it has logged before it closes.
 - That a link closes if its turbine stops reading or stalls partway through a frame, and that its waiting interrogations are dropped when it closes.
 - That a reply about the farm's state is what the log says up to `as_of`, through crashes and races, and on an older log. A plain model checks both routes.
