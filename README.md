@@ -77,38 +77,41 @@ The points are kept on disk, and each event writes a row, at about 200,000 a sec
 **Left out:** STOPDT, commands and set points, clock synchronization, counter and group interrogation, file transfer and redundancy groups. Other types of ASDU, such as protection events, are logged and acknowledged but not decoded. There's no TLS or IEC 62351, so anyone who can reach the turbines' port can pose as any turbine. Keep both ports on a trusted network.
 
 ## What's proved, and what's only tested
-These are proved for every window size and count of frames, and so across wraparound. Each says where its proof stops. They all take the word of Stet's own libraries, such as its store and its listener.
+These are proved for every window size and count of frames, and so across wraparound. They all take the word of Stet's own libraries, such as its store and its listener. Two things that many of them rely on are only tested:
+- How bytes are read: that frames are the standard's, which ones are malformed, and an entry's turbine, flags and events.
+- Real time: that a silent link really closes on time, and that an acknowledgment really leaves within t2. The proofs go by what a link is told of the time and of waiting input, and a slow disk can make it late.
 
 **The log**
-- No frame acknowledges an ASDU until a write of that ASDU to the log has succeeded.
-- A write is one change to the store, which adds just its ASDUs to the end of the log, each once and in order. A link never tries a failed write again. That the store keeps a change through a crash, a power failure or a disk fault is only tested.
-- No change to the store alters or removes an entry. That's also checked on every write.
+- No event is acknowledged until its write to the log has succeeded. That the store then keeps it through a crash, a power failure or a disk fault is only tested.
+- A write adds just its own entries to the end of the log, each once and in order.
+- A write that fails ends its link, and isn't tried again while the link is open. It isn't proved that the closing makes no second try, which could log an event twice.
+- No entry is ever altered or removed. That's also checked on every write.
 
 **The farm's state**
-- Every change that logs entries leaves the farm's state applied up to the last of them. That entries are applied one at a time, with none skipped, is checked on every call.
-- An entry changes nothing of another turbine's, and one that's a test or is negative changes no point. It makes its turbine known and sets its last time, unless its address is 0 or 65,535.
-- When an entry's events are stored, each of their points gets the last one, and every other point keeps what it had. Which entries have events to store or mean a restart, and what those events are, is only tested.
-- A value is fresh exactly when its link is among its turbine's open ones, and its entry is after that link opened and not before the turbine's last restart. A link that fails says that it has ended before it waits to send its last acknowledgment. That the routes then find the right links and restart is only tested.
+- The write that logs entries also brings the farm's state up to the last of them. That none is skipped is checked on every call.
+- An entry changes nothing of another turbine's, and one that's a test or is negative changes no point. It makes its turbine known and sets its `last_logged_at`, unless its address is 0 or 65,535.
+- When an entry's events are stored, each of their points gets the last one, and every other point keeps what it had. Which entries have events to store, and which mean a restart, is only tested.
+- A value is fresh exactly when the link that carried it is open, and no restart of its turbine was logged after it. A closing link is marked as ended before it waits to send its last acknowledgment. That a reply looks up the right links and restart is only tested.
 
 **Windows and sequence numbers**
 - The data frames that are sent and not acknowledged never exceed the send window, and an acknowledgment frees just the frames that it means.
-- The data frames that are taken in and not acknowledged never exceed the receive window. Any others that a turbine sends wait their turn in a buffer.
-- A numbered frame is accepted exactly when data transfer has started and its numbers are in sequence. A refused frame's ASDU is never queued for the log, or counted toward an acknowledgment.
-- A frame's bytes read back as that frame. That they're the standard's bytes is only tested.
+- The data frames that are taken in and not acknowledged never exceed the receive window. Any others that a turbine sends wait their turn.
+- A numbered frame is accepted exactly when data transfer has started and its numbers are in sequence. A refused frame's events are neither logged nor acknowledged.
+- A frame that the server writes reads back as the same frame.
 
-**Timers and closing.** A link works in rounds: it sends what's due, waits, and handles what has arrived.
-- The check for overdue replies fails exactly when a data frame, a test or the start has gone t1 without its reply. On an open link, only that reply ends the wait.
-- However much a turbine sends, its link only gets another round if no reply was overdue at some time after this round's wait.
+**Timers and closing.** A link works in rounds: it sends what's due, waits for input, and handles what has arrived.
+- A reply is overdue exactly when a data frame, a test or the start has gone t1 without it. No other frame counts as that reply.
+- However much a turbine sends, its link only gets another round if it finds no reply overdue.
+- Once a link finds a malformed frame, a refused one or an overdue reply, it takes in no more frames, and sends nothing but an acknowledgment. That its socket then closes is only tested.
+- In each round, an open link sends a test if it has been quiet for t3, has no test unanswered and has no input waiting. It sends no other test unless it's asked for one.
+- In each round, a link acknowledges the events that have waited t2, once all of its events are logged. Events that are read together start t2 together, however many writes they take.
+- After waiting for its turbine to read, a link sends whatever came due meanwhile.
 - However long a link's backlog is, it looks for a shutdown and for requests to interrogate or test before each write to the log.
-- After a malformed frame, a refused one or an overdue reply, a link takes in no more frames, has no more rounds, and sends nothing but an acknowledgment. That its socket then closes is only tested.
-- In each round, an open link sends a test if it has been quiet for t3, has no test waiting and has no input in its socket. It sends no other test unless it's asked for one. If its events are all logged, it also acknowledges any that have waited t2. That it's told the right time, and whether its socket has input, is only tested.
-- However many writes come between them, all the events that a round takes in start t2 at the same time. That this is no later than they arrived is only tested.
-- After any wait for its turbine to read, a link looks again at what's due, and sends it.
-- A link never asks to wait for input beyond t1, t2 or t3, except for a millisecond at a time to look at its socket. How long a round really takes isn't proved, and a slow disk makes it late.
+- A round's wait for input is set to end by the next deadline of t1, t2 or t3, or after a millisecond if that's later. A link also reads ahead to look for a reply that seems overdue. That it never waits for input there is only tested.
 
 **Reconnecting**
-- Given the turbines that are new on a link, the search for their old links asks for a test on exactly those that opened earlier and list one of them. It changes nothing else about any link, so it leaves the new one alone. That it's run for each first entry and no other, and that it wakes the old links, is only tested.
-- An open link that picks up such a request sends a test before it next waits for input, unless an earlier test is still unanswered. It keeps the request until it has sent one, whatever arrives. That a dead link is then gone within t1 and a second is only tested.
+- The search for old links picks exactly those that opened earlier and list one of the new link's new turbines. It asks each for a test and changes nothing else, so it leaves the new link alone. That it's run for each first entry and no other, and that the request reaches the old link, is only tested.
+- An open link that picks up the request has a test out before it next waits for input, either a new one or an earlier one that's unanswered. That a new test follows an earlier one's reply is only tested, and so is the bound of t1 and a second.
 
 The rest is only tested:
 - That t2 counts from an event's arrival, even during a hold-up, and that an acknowledgment is early by no more than the hold-up.
@@ -121,6 +124,6 @@ The rest is only tested:
 - That a link closes if its turbine stops reading or stalls partway through a frame, and that its waiting interrogations are dropped when it closes.
 - That a reply about the farm's state is what the log says up to `as_of`, through crashes and races, and on an older log. A plain model checks both routes.
 - Why a link is said to have closed, that a restarted turbine is interrogated, and that millions of points neither use up the memory nor cost another turbine its link. That replies and starts stay fast as the log grows was only measured by hand.
-- That the options reach the links, shutting down, decoding, and the operators' routes.
+- That the options reach the links, shutting down, and the operators' routes.
 
 The tests' turbines were written from the same knowledge of the standard as the server, and it hasn't met a real controller.
