@@ -1679,6 +1679,52 @@ test "a dead link is gone t1 after its turbine's first entry of any sort on a ne
   })
 }
 
+test "an old link is tested even if its entry comes after the new link's" {
+  is_answered = each(false, true)
+  with_server(short_timers, () => {
+    open_link("A")
+    open_link_with("B", [reading(7, 2, 0.0)])
+    since = checkpoint()
+    expect report("A", 0, [reading(7, 1, 1500.0)]) == test_request
+    if is_answered { send_without_reading("A", test_reply) }
+
+    wait_until(since, 3s)
+    expect send("A", "")
+      == if is_answered { acknowledgment(1) } else { "{acknowledgment(1)} closed" }
+    expect connected() == if is_answered { [7, 7] } else { [7] }
+    expect send("B", "") == ""
+  })
+}
+
+test "on a busy disk, every dead link goes, however soon after its entry the new link's comes" {
+  (sync_time, pause) = each((1s, 300ms), (10ms, 0s))
+  with_server(short_timers, () => {
+    turbines = List.filled_by(10, i => u8(i + 1))
+    for turbine in turbines {
+      for name in ["old", "new"] { open_link("{name} {turbine}") }
+    }
+
+    set_disk_fault(:slow(sync_time))
+    simulate(only: [], () => {
+      for turbine in turbines {
+        send_without_reading("old {turbine}", data(0, 1, reading(turbine, 1, 1500.0)))
+        wait(pause)
+        send_without_reading("new {turbine}", data(0, 1, reading(turbine, 2, 0.0)))
+      }
+
+      expect scenarios.becomes_true(5s, () => logged().size == 20)
+    })
+
+    set_disk_fault(:ok)
+    wait(3s)
+    expect connected() == turbines.map(turbine => Int(turbine))
+    for turbine in turbines {
+      expect points_of(turbine).map(text => text.ends_with("stale")) == [true, false]
+      expect send("old {turbine}", "").ends_with("closed")
+    }
+  })
+}
+
 test "an old link that answers stays open, as a gateway's must, and is tested just once" {
   with_server(["-w", "1", "--t3", "1h"], () => {
     for name in ["gateway", "new"] { open_link(name) }
