@@ -1875,13 +1875,17 @@ fn LinksModel.find_or_open(edit self, name: Str) -> Size {
 
 fn LinksModel.log(edit self, at: Size, turbine: OneOfThree) {
   sent = @links[at].sent
-  expect report(@links[at].name, sent, [event(u8(turbine), 1)]) == acknowledgment(sent + 1)
+  send_without_reading(@links[at].name, data(sent, 1, event(u8(turbine), 1)))
   @links[at].sent += 1
   is_first = turbine != 0 and @links[at].turbines.add(turbine)
+  has_newer = @links[at + 1..].any(link => link.turbines.has(turbine))
 
   for i, edit link in @links {
-    is_old = is_first and i < at and link.turbines.has(turbine)
-    expect send(link.name, "") == if is_old and not link.is_tested { test_request } else { "" }
+    is_old = is_first and link.turbines.has(turbine) and (i < at or (i == at and has_newer))
+    var due = List<Text>()
+    if i == at { due.push(acknowledgment(sent + 1)) }
+    if is_old and not link.is_tested { due.push(test_request) }
+    expect send(link.name, "") == due.join(" ")
     if is_old and link.is_dead { link.is_tested = true }
     if is_old and not link.is_dead { expect send(link.name, test_reply) == "" }
   }
@@ -1906,13 +1910,14 @@ fn LinksModel.play(edit self, move: Move) {
 }
 
 test "just the dead links of turbines that have reconnected are dropped, as a plain model says" (
+  first: OneOfTwo,
   moves: Moves,
 ) {
   set_time_limit(120s)
   with_server(["-w", "1", "--t1", "60s", "--t3", "1h"], () => {
     var model = LinksModel {}
-    _ = model.find_or_open("0")
-    model.log(0, 1)                         // So most runs have a reconnection.
+    for name in ["0", "1"] { _ = model.find_or_open(name) }
+    model.log(first, 1)                     // So most runs have a reconnection.
     for move in moves { model.play(move) }  // These take less than t1.
 
     wait(61s)
@@ -1944,6 +1949,55 @@ test "when a turbine reconnects on several links at once, the old one goes and t
     // The middle link is only an old one if its entry came before the newest's.
     expect send("1", "") == if replies[1].contains(test_request) { "closed" } else { "" }
     expect logged().sorted() == [0, 1, 2, 9].map(point => event(7, point))
+  })
+}
+
+type ShortMs = Int where 0 <= it <= 20
+
+// A link that carries one entry from turbine 7, and then hangs up or stays silent.
+data Racer { delay_ms: ShortMs, hangs_up: Bool }
+
+// Plays the racers on links "0", "1" and "2", which open in that order. Returns those numbers in
+// the order of their entries, once all are logged.
+fn race(racers: [Racer; 3], sync_ms: ShortMs) -> List<Int> {
+  for i in 0..3 { open_link("{i}") }
+  set_disk_fault(:slow(1ms * sync_ms), optional: true)
+  simulate(only: [], () => {
+    tasks.each_index(3, i => {
+      wait(1ms * racers[i].delay_ms)
+      send_without_reading("{i}", data(0, 1, event(7, i)))
+      if racers[i].hangs_up { close("{i}") }
+    })
+
+    wait(200ms)
+  })
+
+  order = logged().map(asdu => Int(hex(asdu)[6]))
+  expect order.sorted() == [0, 1, 2]
+  order
+}
+
+// Whether a link was certainly open while its own entry and the other link's were both in the log.
+fn has_overlapped(racers: [Racer], order: [Int], link: Int, other: Int) -> Bool {
+  not racers[other].hangs_up or order.first_where(it => it == link or it == other) == link
+}
+
+test "however a turbine's entries race, a dead link goes if a newer one was open beside it" (
+  racers: [Racer; 3],
+  sync_ms: ShortMs,
+) {
+  set_time_limit(120s)
+  with_server(short_timers, () => {
+    order = race(racers, sync_ms)
+    wait(2.2s)
+    for i, racer in racers {
+      if racer.hangs_up { continue }
+      heard = send("{i}", "")
+      if i == 2 { expect not heard.contains(test_request) }
+      if order.any(newer => newer > i and has_overlapped(racers, order, i, newer)) {
+        expect heard.contains(test_request) and heard.ends_with("closed")
+      }
+    }
   })
 }
 
