@@ -1,7 +1,7 @@
 # Notes
 
 ## Open questions about the spec
-Should a reconnection close an old link that still answers? The ticket on reconnecting says that the old link goes, but rule 5 says that a turbine which answers in time keeps its link. Closing it would also cut off a gateway's other turbines, which rule 6 forbids when the new link is a bad one that uses their address. The ticket names neither rule, so they win: the old link is tested at once, and goes unless it answers within t1. If it should go regardless, those rules have to change.
+None.
 
 ## Rules that must always hold
 1. An event is never acknowledged before it's logged, and it then stays in the log, even if the power fails.
@@ -15,7 +15,7 @@ Should a reconnection close an old link that still answers? The ticket on reconn
 9. A value is never shown as fresh once its link has closed or its turbine has restarted.
 10. A turbine may report any number of points, without using up the memory or costing another its link.
 11. Neither a reply about the farm's state nor a start gets noticeably slower as the log grows, except for the first start on a log from before that state was kept.
-12. Once a turbine has reconnected, its dead link is gone within t1 and a second, unless the server is held up.
+12. Once a turbine has reconnected, its dead link is gone within t1 and a second, in whatever order and however close together its entries came, unless the server is held up.
 13. A reconnection never closes the new link, and never loses an event that was acknowledged.
 
 ## Other rules
@@ -34,8 +34,9 @@ Should a reconnection close an old link that still answers? The ticket on reconn
 - A kind or a cause that has no name here is shown as its number, and a float that isn't finite as "NaN", "Infinity" or "-Infinity".
 - An event's `time` is the turbine's own, with no zone, in the years 2000 to 2099. One that doesn't exist is left out, and the event is flagged `time_invalid`.
 - An interrogation waits while the send window is full, and a repeat of one that's waiting is sent once. It's dropped if its link closes first. Once it's acknowledged, there's no time limit on the answer.
-- A turbine has reconnected when its first entry on a link is logged while it's still listed on links that opened earlier, which are its old links. Any entry counts, from any IP address, even one that closes the new link as a turbine too many. Addresses 0 and 65,535 never count, and nor does an ASDU whose write failed.
+- Any entry counts toward a reconnection, from any IP address, even one that closes its link as a turbine too many. Addresses 0 and 65,535 never count, and nor does an ASDU whose write failed.
 - Each old link is tested at once, however long t3 is and however lately it was heard from, and even if the new link has closed. Without a reply in t1, it closes as `overdue`. One that ends sooner for another reason keeps that reason, so it's `hung_up` if the test is met with a reset.
+- If one of a turbine's links closes just as its first entry on another is logged, that other link may be tested because of a newer one that had already closed.
 - A link has one test at a time. If an old link already has one waiting, that keeps its deadline. Its reply may be from before the reconnection, so another test follows it, with a t1 of its own.
 - A turbine that's on several links, as when its old link answers or hasn't closed yet, is listed and asked on each.
 - A link closes once it has spoken for more than 1,024 turbines.

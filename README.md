@@ -53,7 +53,7 @@ An entry is one data frame's contents (an ASDU), with its events decoded and its
 A shutdown is usually a single or double point, and power a float or a scaled value. The turbine's own point list says which point means what.
 
 ### When a turbine reconnects
-A turbine has reconnected when its first entry on a link is logged while it's still listed on links that opened earlier. The server tests each of those at once, however long t3 is. A dead one closes as `overdue` within t1 and a second, unless the server is held up, and its values become stale. One that answers in time stays open, since it may be a gateway's, and the turbine is then listed on both.
+A turbine has reconnected when its first entry on a link is logged while another open link has an entry from it in the log. Whichever link opened earlier is the old one, even if its entry came second. The server tests each old link at once, however long t3 is. A dead one closes as `overdue` within t1 and a second, unless the server is held up, and its values become stale. One that answers in time stays open, since it may be a gateway's, and the turbine is then listed on both.
 
 ### The farm's state
     {"as_of":41,"turbine":7,"is_connected":true,"last_logged_at":"2027-01-06T09:30:15.250Z",
@@ -110,7 +110,7 @@ These are proved for every window size and count of frames, and so across wrapar
 - A round's wait for input is set to end by the next deadline of t1, t2 or t3, or after a millisecond if that's later. A link also reads ahead to look for a reply that seems overdue. That it never waits for input there is only tested.
 
 **Reconnecting**
-- The search for old links picks exactly those that opened earlier and list one of the new link's new turbines. It asks each for a test and changes nothing else, so it leaves the new link alone. That it's run for each first entry and no other, and that the request reaches the old link, is only tested.
+- When a link lists new turbines, the search for old links picks exactly the earlier links that list one of them. It also picks that link itself if a later one that's open lists one of them, or if the record of closed links says that a later one may have been open at its entry. It asks each for a test and changes no link in any other way. That it's run for each first entry and no other, that the record is right, and that the request reaches the old link, is only tested.
 - An open link that picks up the request has a test out before it next waits for input, either a new one or an earlier one that's unanswered. That a new test follows an earlier one's reply is only tested, and so is the bound of t1 and a second.
 
 The rest is only tested:
@@ -119,7 +119,7 @@ The rest is only tested:
 - That a turbine which answers in time keeps its link. The check is proved, but finding a reply that's queued behind other frames isn't, and one behind more than the socket holds can be missed.
 - That a link whose reply is overdue closes partway through a backlog, without finishing its round.
 - That a bad link closes no other.
-- That a reconnection drops just the dead old links, which a plain model checks, and that the new link stays open through races.
+- That a reconnection drops just the dead old links, which a plain model checks, and that the old link goes and the new one stays open however their entries race.
 - That a link starts data transfer, answers a turbine's tests, sends its interrogations, and acknowledges what it has logged before it closes.
 - That a link closes if its turbine stops reading or stalls partway through a frame, and that its waiting interrogations are dropped when it closes.
 - That a reply about the farm's state is what the log says up to `as_of`, through crashes and races, and on an older log. A plain model checks both routes.

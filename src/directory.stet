@@ -5,7 +5,7 @@ import json { Json }
 import shared_state { SharedState, Table, Tx, Visitor }
 import tasks
 import ./asdu { Address }
-import ./event_log { EntryId }
+import ./event_log { EntryId, database }
 
 // A gateway may speak for many turbines. This only stops one link from using up the memory.
 pub const max_turbines_per_link = 1_024
@@ -19,8 +19,9 @@ pub type Reason = overdue | bad_frame | hung_up | too_many_turbines | log_failed
 
 pub data Closed is Json { at: Moment, reason: Reason }
 
-// `unlisted` has the turbines whose ASDUs a link carried, but ended too soon to list.
-pub data Ending { reason: Reason, unlisted: List<Address> = [] }
+// A link may end too soon to list the turbines of its last ASDUs. They're in `unlisted` if those
+// were logged, and in `unlogged` if the write failed.
+pub data Ending { reason: Reason, unlisted: List<Address> = [], unlogged: List<Address> = [] }
 
 // What a link has been asked to send.
 pub data Requests { interrogations: List<Address> = [], has_test: Bool = false }
@@ -33,8 +34,16 @@ data OpenLink {
   ending: Ending? = none,            // This is set while it sends its last acknowledgment.
 }
 
+// Sessions resume in any order after their writes. So between a turbine's first entry being logged
+// and its link listing it, other links that had it can end. This is what they leave behind.
+data Departure {
+  ended_after: EntryId,  // the log's last entry when the last of them ended
+  newest_link: LinkId,
+}
+
 pub type State {
   links: Table<LinkId, OpenLink> = Table(),
+  departures: Table<Address, Departure> = Table(),
   closings: Table<Address, Closed> = Table(),
   last_id: LinkId = 0,
 }
@@ -43,6 +52,7 @@ pub shared port Directory = SharedState<State>
 
 fn State.visit_tables(edit self, edit visitor: Visitor) {
   @links.visit(edit visitor)
+  @departures.visit(edit visitor)
   @closings.visit(edit visitor)
 }
 
@@ -66,11 +76,12 @@ pub fn add(peer: Str, opened_after: EntryId) -> Listing {
 }
 
 fn remove(id: LinkId) {
-  at = Moment.from_ms(Clock.now().ms())  // It's as exact as the log's times.
+  end_link(id, Ending { reason: :hung_up })  // A session that was stopped hasn't ended it.
+  at = Moment.from_ms(Clock.now().ms())      // It's as exact as the log's times.
   shared_state.change(Directory, (state, _) => {
-    link = state.links.get(id) else return                 // A cleanup may run twice.
-    ending = link.ending else Ending { reason: :hung_up }  // A session that was stopped gave none.
-    for turbine in link.turbines.keys() + ending.unlisted {
+    link = state.links.get(id) else return  // A cleanup may run twice.
+    ending = link.ending else panic("it has just been ended")
+    for turbine in link.turbines.keys() + ending.unlisted + ending.unlogged {
       state.closings.put(turbine, Closed { at, reason: ending.reason })
     }
 
@@ -79,11 +90,28 @@ fn remove(id: LinkId) {
 }
 
 // From here on, the link's values are stale.
-pub fn Listing.end(self, ending: Ending) {
-  shared_state.change(Directory, (state, _) => state.links.at_to_edit(@id).ending = ending)
+pub fn Listing.end(self, ending: Ending) { end_link(@id, ending) }
+
+// Does nothing if the link has already ended.
+fn end_link(id: LinkId, ending: Ending) {
+  last_entry = database.state().last_id
+  shared_state.change(Directory, (state, _) => state.end_link(id, ending, last_entry))
 }
 
-pub fn Listing.add_turbines(self, addresses: [Address]) fails TooManyTurbines {
+fn State.end_link(edit self, id: LinkId, ending: Ending, last_entry: EntryId) {
+  link = @links.get(id) else return
+  if link.ending is not none { return }
+
+  turbines = link.turbines.keys() + ending.unlisted
+  @links.at_to_edit(id).ending = ending
+  for turbine in turbines {
+    newest_link = max(id, @departures.get(turbine)?.newest_link else id)
+    @departures.put(turbine, Departure { ended_after: last_entry, newest_link })
+  }
+}
+
+// Lists the turbines of a write that has been logged, and whose last entry is `entry`.
+pub fn Listing.add_turbines(self, addresses: [Address], entry: EntryId) fails TooManyTurbines {
   id = @id
   added = shared_state.read(Directory, state => {
     addresses.filter(
@@ -94,7 +122,7 @@ pub fn Listing.add_turbines(self, addresses: [Address]) fails TooManyTurbines {
   if added.is_empty() { return }
 
   // This is a change of its own, since a turbine that's one too many has still reconnected.
-  shared_state.change(Directory, (state, tx) => state.test_old_links(edit tx, id, added))
+  shared_state.change(Directory, (state, tx) => state.test_old_links(edit tx, id, added, entry))
   shared_state.change(Directory, (state, _) => {
     edit link = state.links.at_to_edit(id)
     link.turbines.extend(added)
@@ -104,28 +132,65 @@ pub fn Listing.add_turbines(self, addresses: [Address]) fails TooManyTurbines {
 
 // An old link may be alive, as a gateway's is when one of its turbines moves. So it's only tested,
 // and closes as any link does if the reply is overdue.
-fn State.test_old_links(edit self, edit tx: Tx, new_id: LinkId, added: [Address]) {
-  // A link is asked for a test exactly when it opened earlier and has one of these turbines.
-  // Nothing else changes, so the new link isn't touched, and none is ended here.
+fn State.test_old_links(edit self, edit tx: Tx, own_id: LinkId, added: [Address], entry: EntryId) {
+  // Of two links that share one of these turbines, the one that opened earlier is asked for a test,
+  // even if that's the one that's adding them. Nothing else changes, and no link is ended here.
   claim every id: LinkId {
     if (old @links).get(id) is some(link)
-        and id < new_id
-        and any turbine in added { link.turbines.has(turbine) } {
+        and ((id < own_id and link.lists_any(added))
+          or (id == own_id and (old self).has_newer_link(own_id, added, entry))) {
       identical(@links.get(id), some(link.with_test_requested()))
     } else {
       identical(@links.get(id), (old @links).get(id))
     }
   }
 
-  turbines = Set.of(added)  // One write may name a turbine thousands of times.
-  ids = @links.keys_where((id, link) => id < new_id and link.turbines.has_any(turbines))
-  prove every id in ids {
-    @links.get(id) is some(link) and id < new_id and link.turbines.has_any(turbines)
+  var ids = @links_with(added).filter(id => id < own_id)
+  if @has_newer_link(own_id, added, entry) { ids.push(own_id) }
+  @request_tests(edit tx, ids)
+}
+
+fn State.has_newer_link(self, own_id: LinkId, turbines: [Address], entry: EntryId) -> Bool {
+  // One of these turbines is on a newer link that's open, or on one that may have been at `entry`.
+  claim result
+    == ((any id: LinkId {
+      id > own_id
+        and @links.get(id) is some(link)
+        and link.ending is none
+        and link.lists_any(turbines)
+    })
+      or any turbine in turbines {
+        @departures.get(turbine) is some(it) and it.ended_after >= entry and it.newest_link > own_id
+      })
+
+  @links_with(turbines).any(id => id > own_id and @links.at(id).ending is none)
+    or turbines.any(
+      turbine => @departure_since(turbine, entry) is some(it) and it.newest_link > own_id
+    )
+}
+
+// Returns none unless one of the turbine's links has ended since this entry was logged.
+fn State.departure_since(self, turbine: Address, entry: EntryId) -> Departure? {
+  departure = try @departures.get(turbine)
+  if departure.ended_after >= entry { departure } else { none }
+}
+
+fn State.links_with(self, turbines: [Address]) -> List<LinkId> {
+  claim every id in result { @links.get(id) is some(link) and link.lists_any(turbines) }
+  claim every id: LinkId {
+    if @links.get(id) is some(link) and link.lists_any(turbines) { result.has(id) }
   }
 
-  prove every id: LinkId {
-    if @links.get(id) is some(link) and id < new_id and link.turbines.has_any(turbines) {
-      ids.has(id)
+  wanted = Set.of(turbines)  // One write may name a turbine thousands of times.
+  @links.keys_where((_, link) => link.turbines.has_any(wanted))
+}
+
+fn State.request_tests(edit self, edit tx: Tx, ids: [LinkId]) {
+  claim every id: LinkId {
+    if ids.has(id) and (old @links).get(id) is some(link) {
+      identical(@links.get(id), some(link.with_test_requested()))
+    } else {
+      identical(@links.get(id), (old @links).get(id))
     }
   }
 
@@ -141,6 +206,10 @@ fn State.test_old_links(edit self, edit tx: Tx, new_id: LinkId, added: [Address]
     @links.at_to_edit(id).requests.has_test = true
     tx.wake_all(request_added.derive(id))
   }
+}
+
+spec fn OpenLink.lists_any(self, turbines: [Address]) -> Bool {
+  any turbine in turbines { @turbines.has(turbine) }
 }
 
 spec fn OpenLink.with_test_requested(self) -> OpenLink {

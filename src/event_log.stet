@@ -45,8 +45,9 @@ pub const database = saved_state.Database<State>.new()
 // change takes no more ASDUs once it has this many events. The store warns from 10,000 rows.
 pub const events_per_change = 5_000
 
-// Returns once the ASDUs are safely on disk. If it fails, they may or may not have been logged.
-pub fn append(peer: Str, link: LinkId, asdus: [Asdu]) {
+// Returns the last one's entry, once the ASDUs are safely on disk. If it fails, they may or may not
+// have been logged.
+pub fn append(peer: Str, link: LinkId, asdus: [Asdu]) -> EntryId {
   // It makes one change to the store, in which these ASDUs are added.
   claim if succeeds { saved_state.Database.change returned _ }
   claim saved_state.Database.change.calls.size <= 1
@@ -60,6 +61,7 @@ pub fn append(peer: Str, link: LinkId, asdus: [Asdu]) {
     claim tx.saves_nothing() == old tx.saves_nothing()
 
     state.add(tx.now, peer, link, asdus)
+    state.last_id
   })
 }
 

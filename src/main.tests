@@ -1656,7 +1656,7 @@ test "the cases 1 to 6 of reconnecting, in order" {
     // 6
     open_link("M")
     open_link_with("N", [reading(13, 1, 1.0)])
-    expect report("M", 0, [reading(13, 1, 2.0)]) == ""
+    expect report("M", 0, [reading(13, 1, 2.0)]) == test_request and send("M", test_reply) == ""
     expect send("N", "", 10s) == "" and send("M", "") == acknowledgment(1)
     expect connected() == [7, 8, 9, 11, 12, 13, 13]
   })
@@ -1824,6 +1824,17 @@ test "an event that isn't logged is no reconnection" {
   })
 }
 
+test "a link that closes while another's first entry is still being written is no reconnection" {
+  with_server(short_timers, () => {
+    open_link("old")
+    open_link_with("new", [event(7, 1)])
+    set_disk_fault(:slow(1s))
+    expect report("old", 0, [event(7, 2)]) == ""
+    close("new")
+    expect send("old", "", 1h) == acknowledgment(1) and send("old", "", 10s) == ""
+  })
+}
+
 test "an old link's test doesn't wait for its backlog, and a reply behind that counts" {
   is_answered = each(false, true)
   with_server(["-w", "1", "--t1", "3s", "--t2", "1s"], () => {
@@ -1932,7 +1943,7 @@ test "just the dead links of turbines that have reconnected are dropped, as a pl
 
 // ## Races and failures
 
-test "when a turbine reconnects on several links at once, the old one goes and the newest stays" {
+test "when a turbine reconnects on several links at once, the old ones go and the newest stays" {
   with_server(["-w", "1", "--t3", "1h"], () => {
     for name in ["0", "1", "2"] { open_link(name) }
     expect report("0", 0, [event(7, 9)]) == acknowledgment(1)
@@ -1944,10 +1955,8 @@ test "when a turbine reconnects on several links at once, the old one goes and t
     wait(15s)
     expect replies[0].contains(acknowledgment(2)) and replies[0].contains(test_request)
     expect send("0", "") == "closed"
+    expect replies[1].contains(test_request) and send("1", "") == "closed"
     expect replies[2] == acknowledgment(1) and send("2", "") == ""
-
-    // The middle link is only an old one if its entry came before the newest's.
-    expect send("1", "") == if replies[1].contains(test_request) { "closed" } else { "" }
     expect logged().sorted() == [0, 1, 2, 9].map(point => event(7, point))
   })
 }
@@ -1962,6 +1971,7 @@ data Racer { delay_ms: ShortMs, hangs_up: Bool }
 fn race(racers: [Racer; 3], sync_ms: ShortMs) -> List<Int> {
   for i in 0..3 { open_link("{i}") }
   set_disk_fault(:slow(1ms * sync_ms), optional: true)
+  sim.set_max_delay(30ms)  // So one link can close before another has resumed from its write.
   simulate(only: [], () => {
     tasks.each_index(3, i => {
       wait(1ms * racers[i].delay_ms)
@@ -1969,9 +1979,10 @@ fn race(racers: [Racer; 3], sync_ms: ShortMs) -> List<Int> {
       if racers[i].hangs_up { close("{i}") }
     })
 
-    wait(200ms)
+    wait(1s)
   })
 
+  sim.set_max_delay(0ms)
   order = logged().map(asdu => Int(hex(asdu)[6]))
   expect order.sorted() == [0, 1, 2]
   order

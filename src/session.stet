@@ -59,8 +59,8 @@ pub fn run(edit connection: Connection, settings: Settings) {
         Log.line("link to {peer} closed: it spoke for too many turbines")
       }
       error.Error(failure) => {
-        unlisted = link.incoming.unlogged.map(asdu => asdu.address())
-        listing.end(Ending { reason: :log_failed, unlisted })
+        unlogged = link.incoming.unlogged.map(asdu => asdu.address())
+        listing.end(Ending { reason: :log_failed, unlogged })
         Log.line("link to {peer} closed: can't write the log: {failure}")
       }
       listener.EndReason(reason) => {
@@ -345,9 +345,9 @@ fn log_received(edit link: Link, listing: Listing) {
   if link.incoming.unlogged.is_empty() { return }
   turbines = link.incoming.unlogged.map(asdu => asdu.address())
   restarted = link.incoming.unlogged.filter(farm.is_restart).map(asdu => asdu.address())
-  event_log.append(listing.peer, listing.id, link.incoming.unlogged)
+  last_entry = event_log.append(listing.peer, listing.id, link.incoming.unlogged)
   link.mark_logged()
-  listing.add_turbines(turbines) catch e {
+  listing.add_turbines(turbines, last_entry) catch e {
     interrogate(restarted)  // This link has to close, but they may be on others.
     fail e
   }
