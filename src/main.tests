@@ -1692,7 +1692,7 @@ test "an old link is tested even if its entry comes after the new link's" {
     expect send("A", "")
       == if is_answered { acknowledgment(1) } else { "{acknowledgment(1)} closed" }
     expect connected() == if is_answered { [7, 7] } else { [7] }
-    expect send("B", "") == ""
+    expect send("B", "") == if is_answered { "" } else { data(1, 1, interrogation(7)) }
   })
 }
 
@@ -1938,6 +1938,60 @@ test "just the dead links of turbines that have reconnected are dropped, as a pl
 
     kept = model.links.filter(link => not link.is_tested)
     expect connected() == kept.flat_map(link => link.turbines.keys()).sorted()
+  })
+}
+
+// ## When one of a turbine's links closes
+
+test "a late value from an old link is replaced once that link closes and the turbine answers" {
+  hangs_up = each(false, true)
+  (before, late, stopped) = (reading(8, 1, 1400.0), reading(8, 1, 1500.0), reading(8, 1, 0.0))
+  with_server(short_timers, () => {
+    open_link_with("A", [before])
+    open_link("B")
+    since = checkpoint()
+    expect report("B", 0, [restart(8)]) == data(1, 1, interrogation(8))
+    send_without_reading("B", data(1, 2, stopped))
+    wait_until(since, 500ms)
+    send_without_reading("A", data(1, 1, late))
+    wait(100ms)
+    expect points_of(8) == ["1=1500 #4 fresh"]
+
+    if hangs_up { close("A") } else { expect send("B", "", 1h) == acknowledgment(2) }
+    expect send("B", "", if hangs_up { 50ms } else { 1s }) == data(2, 2, interrogation(8))
+    expect checkpoint().at - since.at <= 3000 and connected() == [8]
+    expect points_of(8) == ["1=1500 #4 stale"]
+
+    expect send("B", data(2, 3, stopped), 1h) == acknowledgment(3) and send("B", "", 10s) == ""
+    expect points_of(8) == ["1=0 #5 fresh"]
+    expect logged().map(hex) == [before, restart(8), stopped, late, stopped].map(hex)
+  })
+}
+
+test "a gateway is asked about just the turbines that it shared with a link that closes" {
+  with_server(short_timers, () => {
+    open_link_with("G", [event(10, 1), event(11, 1), event(0, 1)])
+    open_link("H")
+    expect report("H", 0, [event(10, 1), event(0, 1)]) == ""
+    expect send("G", test_reply) == test_request
+    expect send("G", "", 3s) == "" and send("H", "") == acknowledgment(2)
+
+    expect report("H", 3, [event(10, 1)]) == "closed"
+    expect send("G", "") == data(1, 3, interrogation(10))
+    expect send("G", acknowledgment(2), 10s) == "" and connected() == [10, 11]
+  })
+}
+
+test "nobody is asked when a turbine's only link closes, or at a shutdown" {
+  with_server(short_timers, () => {
+    open_link_with("only", [event(12, 1)])
+    for name in ["first", "second"] { open_link_with(name, [event(13, 1)]) }
+    expect send("first", test_reply) == test_request
+    close("only")
+    for name in ["first", "second"] { expect send(name, "", 3s) == "" }
+
+    simulate(only: [], send_sigterm)
+    for name in ["first", "second"] { expect send(name, "") == "closed" }
   })
 }
 
