@@ -99,6 +99,21 @@ fn end_link(id: LinkId, ending: Ending) {
 }
 
 fn State.end_link(edit self, id: LinkId, ending: Ending, last_entry: EntryId) {
+  // Every other link is asked about just the turbines that it shares with this one, besides those
+  // that it had already been asked about.
+  claim if (old @links).get(id) is some(ended) and ended.ending is none {
+    every other: LinkId {
+      if other != id and (old @links).get(other) is some(before) {
+        @links.get(other) is some(after) and every turbine: Address {
+          after.is_asked_about(turbine)
+            == (before.is_asked_about(turbine)
+              or (before.turbines.has(turbine)
+                and (ended.turbines.has(turbine) or ending.unlisted.has(turbine))))
+        }
+      }
+    }
+  }
+
   link = @links.get(id) else return
   if link.ending is not none { return }
 
@@ -210,6 +225,10 @@ fn State.request_tests(edit self, edit tx: Tx, ids: [LinkId]) {
 
 spec fn OpenLink.lists_any(self, turbines: [Address]) -> Bool {
   any turbine in turbines { @turbines.has(turbine) }
+}
+
+spec fn OpenLink.is_asked_about(self, turbine: Address) -> Bool {
+  @requests.interrogations.has(turbine)
 }
 
 spec fn OpenLink.with_test_requested(self) -> OpenLink {

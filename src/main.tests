@@ -1869,9 +1869,11 @@ type Moves = List<Move> where it.size <= 12
 data ModelLink {
   name: Text,
   sent: Size = 0,
+  received: Size = 1,
   turbines: Set<Int> = Set(),
   is_dead: Bool = false,
   is_tested: Bool = false,
+  is_asked: Bool = false,
 }
 
 // The open links, oldest first.
@@ -1886,7 +1888,7 @@ fn LinksModel.find_or_open(edit self, name: Str) -> Size {
 
 fn LinksModel.log(edit self, at: Size, turbine: OneOfThree) {
   sent = @links[at].sent
-  send_without_reading(@links[at].name, data(sent, 1, event(u8(turbine), 1)))
+  send_without_reading(@links[at].name, data(sent, @links[at].received, event(u8(turbine), 1)))
   @links[at].sent += 1
   is_first = turbine != 0 and @links[at].turbines.add(turbine)
   has_newer = @links[at + 1..].any(link => link.turbines.has(turbine))
@@ -1898,9 +1900,29 @@ fn LinksModel.log(edit self, at: Size, turbine: OneOfThree) {
     if is_old and not link.is_tested { due.push(test_request) }
     expect send(link.name, "") == due.join(" ")
     if is_old and link.is_dead { link.is_tested = true }
-    if is_old and not link.is_dead { expect send(link.name, test_reply) == "" }
+    if is_old and not link.is_dead { send_without_reading(link.name, test_reply) }
   }
 }
+
+fn LinksModel.hang_up(edit self, at: Size) {
+  closed = @links.remove(at)
+  close(closed.name)
+  for edit link in @links {
+    shared = closed.turbines.keys().filter(turbine => link.turbines.has(turbine))
+    due = List.filled_by(
+      shared.size,
+      i => data(link.received + i, link.sent, interrogation(u8(shared[i]))),
+    )
+    expect send(link.name, "") == due.join(" ")
+    link.received += shared.size
+    if link.is_dead and not shared.is_empty() { link.is_asked = true }
+    if not link.is_dead {
+      send_without_reading(link.name, acknowledgment(link.received))
+    }
+  }
+}
+
+fn ModelLink.owes_reply(self) -> Bool { @is_tested or @is_asked }
 
 fn LinksModel.play(edit self, move: Move) {
   match move {
@@ -1915,12 +1937,12 @@ fn LinksModel.play(edit self, move: Move) {
     }
     :hang_up(link) => {
       at = @find_or_open("{link}")
-      close(@links.remove(at).name)
+      @hang_up(at)
     }
   }
 }
 
-test "just the dead links of turbines that have reconnected are dropped, as a plain model says" (
+test "links are tested, dropped and asked for a turbine's state just as a plain model says" (
   first: OneOfTwo,
   moves: Moves,
 ) {
@@ -1932,12 +1954,19 @@ test "just the dead links of turbines that have reconnected are dropped, as a pl
     for move in moves { model.play(move) }  // These take less than t1.
 
     wait(61s)
-    for link in model.links {
-      expect send(link.name, "") == if link.is_tested { "closed" } else { "" }
-    }
-
-    kept = model.links.filter(link => not link.is_tested)
+    dropped = model.links.filter(link => link.owes_reply())
+    kept = model.links.filter(link => not link.owes_reply())
     expect connected() == kept.flat_map(link => link.turbines.keys()).sorted()
+    for link in dropped { expect send(link.name, "").ends_with("closed") }
+    for link in kept {
+      heard = send(link.name, "")
+      expect not heard.contains(test_request) and not heard.ends_with("closed")
+      for turbine in 0..=2 {
+        has_lost_link = dropped.any(other => other.turbines.has(turbine))
+        expect heard.contains(interrogation(u8(turbine)))
+          == (has_lost_link and link.turbines.has(turbine))
+      }
+    }
   })
 }
 
@@ -1979,6 +2008,30 @@ test "a gateway is asked about just the turbines that it shared with a link that
     expect report("H", 3, [event(10, 1)]) == "closed"
     expect send("G", "") == data(1, 3, interrogation(10))
     expect send("G", acknowledgment(2), 10s) == "" and connected() == [10, 11]
+  })
+}
+
+test "whyever a link closes, a turbine whose value it logged is asked on its other link" {
+  others = List.filled_by(1_024, i => "01 01 03 00 {spaced(u16(i + 8).le_bytes())} 01 00 00 01")
+  too_many = List.filled_by(1_024, i => data(i + 1, 1, others[i])).join(" ")
+  (text, reason) = each(
+    ("", "the peer closed"),
+    ("68 01", "a frame was malformed"),
+    ("68 04 43", "silent"),
+    (test_request.repeat(unread_test_count), "its peer didn't read anything for too long"),
+    (events(7, 1, 2), "can't write the log"),
+    (too_many, "it spoke for too many turbines"),
+  )
+
+  with_server(["-w", "1024", "--t1", "2s", "--t2", "1s"], () => {
+    for name in ["stays", "closes"] { open_link_with(name, [event(7, 1)]) }
+    expect send("stays", test_reply) == test_request
+    since = checkpoint()
+    if reason == "can't write the log" { set_disk_fault(:full) }
+    if text.is_empty() { close("closes") } else { send_without_reading("closes", text) }
+
+    expect send("stays", "", 3s) == data(1, 1, interrogation(7)) and since.was_logged(reason)
+    expect send("stays", acknowledgment(2), 10s) == "" and connected() == [7]
   })
 }
 
@@ -2062,6 +2115,25 @@ test "however a turbine's entries race, a dead link goes if a newer one was open
       if order.any(newer => newer > i and has_overlapped(racers, order, i, newer)) {
         expect heard.contains(test_request) and heard.ends_with("closed")
       }
+    }
+  })
+}
+
+test "however a turbine's entries race, it's asked again if a link that closes may have outdated one" (
+  racers: [Racer; 3],
+  sync_ms: ShortMs,
+) {
+  set_time_limit(120s)
+  with_server(["--t3", "1h"], () => {
+    order = race(racers, sync_ms)
+    for i, racer in racers {
+      if racer.hangs_up { continue }
+      is_asked = send("{i}", "").contains(interrogation(7))
+      if order.any(other => racers[other].hangs_up and has_overlapped(racers, order, i, other)) {
+        expect is_asked
+      }
+
+      if racers.all(other => not other.hangs_up) { expect not is_asked }
     }
   })
 }
