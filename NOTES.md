@@ -1,7 +1,7 @@
 # Notes
 
 ## Open questions about the spec
-None.
+Should a link that closes for having too many turbines have them all interrogated on their other links? The ticket says "each turbine that it listed", and those of its last write never were. But their values are in the log and may have replaced newer ones, so rule 14 is taken to cover them, and they're asked too.
 
 ## Rules that must always hold
 1. An event is never acknowledged before it's logged, and it then stays in the log, even if the power fails.
@@ -17,6 +17,7 @@ None.
 11. Neither a reply about the farm's state nor a start gets noticeably slower as the log grows, except for the first start on a log from before that state was kept.
 12. Once a turbine has reconnected, its dead link is gone within t1 and a second, in whatever order and however close together its entries came, unless the server is held up.
 13. A reconnection never closes the new link, and never loses an event that was acknowledged.
+14. When one of a turbine's links closes, other than at a shutdown, it's asked for its state on those that stay open.
 
 ## Other rules
 - The turbines dial, and the server listens and is the controlling station. In IEC 60870-5-104 that station usually dials, so a controller has to be set up to connect out.
@@ -39,6 +40,7 @@ None.
 - If one of a turbine's links closes just as its first entry on another is logged, that other link may be tested because of a newer one that had already closed.
 - A link has one test at a time. If an old link already has one waiting, that keeps its deadline. Its reply may be from before the reconnection, so another test follows it, with a t1 of its own.
 - A turbine that's on several links, as when its old link answers or hasn't closed yet, is listed and asked on each.
+- A closing interrogates a turbine on each open link that has an entry from it in the log, even one that's too new to be listed. It doesn't wait for the closing link's last acknowledgment to be sent. A link whose only write for a turbine failed has nobody asked about that turbine.
 - A link closes once it has spoken for more than 1,024 turbines.
 - A link has closed once the server finds that it has to end. So a hang-up during a write, or behind a backlog, counts from when the server reaches it. The link's values are stale from then, though it's listed until its last acknowledgment has been sent or given up on.
 - A turbine's `closed` is about the last link to close that carried one of its ASDUs, even one that couldn't be logged or that was a turbine too many. A link that ends for a reason with no name of its own, such as a shutdown, is `hung_up`.

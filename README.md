@@ -55,6 +55,11 @@ A shutdown is usually a single or double point, and power a float or a scaled va
 ### When a turbine reconnects
 A turbine has reconnected when its first entry on a link is logged while another open link has an entry from it in the log. Whichever link opened earlier is the old one, even if its entry came second. The server tests each old link at once, however long t3 is. A dead one closes as `overdue` within t1 and a second, unless the server is held up, and its values become stale. One that answers in time stays open, since it may be a gateway's, and the turbine is then listed on both.
 
+### When one of a turbine's links closes
+A reading that the network held up can arrive on an old link after a newer one on the new link. The server can't tell which is newer, so the point has whichever is last in the log. To put that right, when a link closes for any reason but a shutdown, each of its turbines is interrogated on every open link that still has it. That request waits, merges with a repeat and is dropped just as an operator's is.
+
+**So a late value can look fresh until its link closes, and it stays until the turbine answers.**
+
 ### The farm's state
     {"as_of":41,"turbine":7,"is_connected":true,"last_logged_at":"2027-01-06T09:30:15.250Z",
      "points":[{"point":100,"kind":"float","value":1500.5,"flags":[],"entry":40,
@@ -112,6 +117,8 @@ These are proved for every window size and count of frames, and so across wrapar
 **Reconnecting**
 - When a link lists new turbines, the search for old links picks exactly the earlier links that list one of them. It also picks that link itself if a later one that's open lists one of them, or if the record of closed links says that a later one may have been open at its entry. It asks each for a test and changes no link in any other way. That it's run for each first entry and no other, that the record is right, and that the request reaches the old link, is only tested.
 - An open link that picks up the request has a test out before it next waits for input, either a new one or an earlier one that's unanswered. That a new test follows an earlier one's reply is only tested, and so is the bound of t1 and a second.
+- When a link is marked as ended, each other link is asked to interrogate exactly the turbines that the two share. That every closing marks it, that the request is then sent, and that a link which hadn't yet listed the turbine is asked too, is only tested.
+- A link picks up no request once it has seen that a shutdown has begun, and it looks each time.
 
 The rest is only tested:
 - That t2 counts from an event's arrival, even during a hold-up, and that an acknowledgment is early by no more than the hold-up.

@@ -1,6 +1,7 @@
 // Which turbines are on which open links, so that operators' requests can reach them, and so that a
-// turbine's old links are tested when it reconnects. A turbine is on a link once that link has
-// carried an ASDU with its address. It also has why each turbine's last link closed.
+// turbine's old links are tested when it reconnects, and its others are interrogated when one
+// closes. A turbine is on a link once that link has carried an ASDU with its address. It also has
+// why each turbine's last link closed.
 import json { Json }
 import shared_state { SharedState, Table, Tx, Visitor }
 import tasks
@@ -95,10 +96,12 @@ pub fn Listing.end(self, ending: Ending) { end_link(@id, ending) }
 // Does nothing if the link has already ended.
 fn end_link(id: LinkId, ending: Ending) {
   last_entry = database.state().last_id
-  shared_state.change(Directory, (state, _) => state.end_link(id, ending, last_entry))
+  shared_state.change(Directory, (state, tx) => state.end_link(edit tx, id, ending, last_entry))
 }
 
-fn State.end_link(edit self, id: LinkId, ending: Ending, last_entry: EntryId) {
+// The link may have brought a late value that replaced a newer one, which only its turbine can put
+// right. At a shutdown these requests are dropped, since no session takes any more.
+fn State.end_link(edit self, edit tx: Tx, id: LinkId, ending: Ending, last_entry: EntryId) {
   // Every other link is asked about just the turbines that it shares with this one, besides those
   // that it had already been asked about.
   claim if (old @links).get(id) is some(ended) and ended.ending is none {
@@ -123,6 +126,8 @@ fn State.end_link(edit self, id: LinkId, ending: Ending, last_entry: EntryId) {
     newest_link = max(id, @departures.get(turbine)?.newest_link else id)
     @departures.put(turbine, Departure { ended_after: last_entry, newest_link })
   }
+
+  _ = @add_requests(edit tx, turbines)
 }
 
 // Lists the turbines of a write that has been logged, and whose last entry is `entry`.
@@ -139,8 +144,10 @@ pub fn Listing.add_turbines(self, addresses: [Address], entry: EntryId) fails To
   // This is a change of its own, since a turbine that's one too many has still reconnected.
   shared_state.change(Directory, (state, tx) => state.test_old_links(edit tx, id, added, entry))
   shared_state.change(Directory, (state, _) => {
+    missed = added.filter(turbine => state.departure_since(turbine, entry) is not none)
     edit link = state.links.at_to_edit(id)
     link.turbines.extend(added)
+    link.ask_about(missed)  // It would have been asked then, had it listed them.
     if link.turbines.size > max_turbines_per_link { fail TooManyTurbines { unlisted: added } }
   })
 }
@@ -291,16 +298,47 @@ pub fn statuses(turbines: [Address]) -> Map<Address, Status> {
 
 // Returns false if the turbine isn't connected.
 pub fn request_interrogation(turbine: Address) -> Bool {
-  shared_state.change(Directory, (state, tx) => state.add_request(edit tx, turbine))
+  shared_state.change(Directory, (state, tx) => state.add_requests(edit tx, [turbine]))
 }
 
 // A turbine that has reconnected stays on its old link until that closes, so ask on each.
-fn State.add_request(edit self, edit tx: Tx, turbine: Address) -> Bool {
-  ids = @links.keys_where((_, link) => link.turbines.has(turbine))
-  for id in ids {
-    @links.at_to_edit(id).requests.interrogations.push_unique(turbine)
+fn State.add_requests(edit self, edit tx: Tx, turbines: [Address]) -> Bool {
+  claim every id: LinkId {
+    if (old @links).get(id) is some(before) {
+      @links.get(id) is some(after) and after.has_added_requests(before, turbines)
+    }
+  }
+
+  ids = @links_with(turbines)
+  for at, id in ids {
+    invariant every other: LinkId {
+      if (old @links).get(other) is some(before) {
+        @links.get(other) is some(after)
+          and after.has_added_requests(before, if ids[..at].has(other) { turbines } else { [] })
+      }
+    }
+
+    @links.at_to_edit(id).ask_about(turbines)
     tx.wake_all(request_added.derive(id))
   }
 
   not ids.is_empty()
+}
+
+// Leaves out the turbines that it doesn't list.
+fn OpenLink.ask_about(edit self, turbines: [Address]) {
+  claim @has_added_requests(old self, turbines)
+
+  for turbine in turbines {
+    if @turbines.has(turbine) { @requests.interrogations.push_unique(turbine) }
+  }
+}
+
+// Whether it's asked about what it was before, and about those of these turbines that it lists.
+spec fn OpenLink.has_added_requests(self, before: OpenLink, turbines: [Address]) -> Bool {
+  identical(@turbines, before.turbines) and every turbine: Address {
+    @is_asked_about(turbine)
+      == (before.is_asked_about(turbine)
+        or (before.turbines.has(turbine) and turbines.has(turbine)))
+  }
 }

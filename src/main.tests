@@ -622,8 +622,8 @@ test "a turbine that has reconnected can be asked, before and after its old link
 
     expect ask(7) == 202 and send("new", "") == data(1, 1, interrogation(7))
     close("old")
-    wait(1s)
-    expect ask(7) == 202 and send("new", "") == data(2, 1, interrogation(7))
+    expect send("new", "") == data(2, 1, interrogation(7))
+    expect ask(7) == 202 and send("new", "") == data(3, 1, interrogation(7))
   })
 }
 
@@ -1390,16 +1390,16 @@ test "the ticket's cases 1 to 7, in order" {
     open_link("C")
     expect report("C", 0, ["0b 01 03 00 07 00 64 00 00 4c 04 00"]) == ""
     close("A")
-    wait(1s)
+    expect send("C", "") == data(1, 1, interrogation(7))
     expect standing(7) == "connected" and points_of(7) == ["1=true #2 stale", "100=1100 #11 fresh"]
     expect operator().get("/turbines/7/state").text_at("points.1.kind") == "scaled"
 
     // 5
     expect report("C", 1, [restart(7, "84")]) == ""
     expect points_of(7) == ["1=true #2 stale", "100=1100 #11 fresh"]
-    expect report("C", 2, [restart(7)]) == data(1, 3, interrogation(7))
+    expect report("C", 2, [restart(7)]) == data(2, 3, interrogation(7))
     expect points_of(7) == ["1=true #2 stale", "100=1100 #11 stale"]
-    expect send("C", data(3, 2, "01 01 03 00 07 00 01 00 00 00")) == ""
+    expect send("C", data(3, 3, "01 01 03 00 07 00 01 00 00 00")) == ""
     expect points_of(7) == ["1=false #14 fresh", "100=1100 #11 stale"]
 
     // 6
@@ -1612,9 +1612,9 @@ test "the cases 1 to 6 of reconnecting, in order" {
     expect_dropped("A")
     expect operator().get("/turbines/7/state").int_at("as_of") == 3 and logged().size == 3
     expect standing(7) == "connected" and points_of(7) == ["1=true #1 stale", "100=1200 #3 fresh"]
-    expect ask(7) == 202
     expect send("B", "") == "{acknowledgment(1)} {data(1, 1, interrogation(7))}"
-    expect send("B", acknowledgment(2), 10s) == ""
+    expect ask(7) == 202 and send("B", "") == data(2, 1, interrogation(7))
+    expect send("B", acknowledgment(3), 10s) == ""
 
     // 2
     open_link_with("C", [reading(8, 100, 1.0)])
@@ -1625,8 +1625,10 @@ test "the cases 1 to 6 of reconnecting, in order" {
     wait_until(since, 3s)
     expect connected() == [7, 8]
     expect_dropped("C")
-    expect send("D", "") == "{test_request} {acknowledgment(1)} closed"
-    expect send("E", "") == acknowledgment(1)
+    expect send("D", "")
+      == "{test_request} {acknowledgment(1)} {data(1, 1, interrogation(8))} closed"
+    expect send("E", acknowledgment(3))
+      == "{acknowledgment(1)} {data(1, 1, interrogation(8))} {data(2, 1, interrogation(8))}"
 
     // 3
     open_link_with("F", [reading(9, 100, 700.0)])
@@ -1636,6 +1638,7 @@ test "the cases 1 to 6 of reconnecting, in order" {
     wait_until(since, 3s)
     expect standing(9) == "connected" and points_of(9) == ["100=700 #7 stale"]
     expect_dropped("F")
+    expect send("G", acknowledgment(2)) == "{acknowledgment(1)} {data(1, 1, interrogation(9))}"
 
     // 4
     open_link_with("H", [reading(10, 1, 1.0)])
@@ -1645,7 +1648,7 @@ test "the cases 1 to 6 of reconnecting, in order" {
     close("J")
     wait_until(since, 3s)
     expect standing(10) == "overdue" and points_of(10) == ["1=1 #9 stale", "2=2 #10 stale"]
-    expect_dropped("H")
+    expect send("H", "") == "{test_request} {data(1, 1, interrogation(10))} closed"
 
     // 5
     no_turbines = [reading(0, 1, 1.0), "0d 01 03 00 ff ff {float_at(1, 1.0)}"]
@@ -1675,7 +1678,8 @@ test "a dead link is gone t1 after its turbine's first entry of any sort on a ne
     expect_at(since, 0, "old", test_request)
     expect send("old", "", 1h) == acknowledgment(1)
     expect_at(since, 15, "old", "closed")
-    expect connected() == [7] and send("new", "") == acknowledgment(1)
+    expect connected() == [7]
+    expect send("new", "") == "{acknowledgment(1)} {data(1, 1, interrogation(7))}"
   })
 }
 
@@ -1716,7 +1720,13 @@ test "on a busy disk, every dead link goes, however soon after its entry the new
     })
 
     set_disk_fault(:ok)
-    wait(3s)
+    since = checkpoint()
+    _ = tasks.map(turbines, turbine => {
+      _ = read_through("new {turbine}", interrogation(turbine))
+      send_without_reading("new {turbine}", acknowledgment(2))
+    })
+
+    expect checkpoint().at - since.at <= 3000
     expect connected() == turbines.map(turbine => Int(turbine))
     for turbine in turbines {
       expect points_of(turbine).map(text => text.ends_with("stale")) == [true, false]
@@ -1794,7 +1804,7 @@ test "an old link that ends sooner keeps its own reason" {
     }
 
     close("new")
-    expect send("old", "") == test_request
+    expect send("old", "") == "{test_request} {data(1, 1, interrogation(7))}"
     if reason == "hung_up" { close("old") } else { send_without_reading("old", "68 01") }
     wait(1s)
     expect standing(7) == reason
@@ -1809,7 +1819,7 @@ test "a turbine that's one too many for its new link has still reconnected" {
     expect report("gateway", 0, others + [event(7, 2)]) == "{acknowledgment(1_025)} closed"
     wait(2s)
     expect standing(7) == "overdue"
-    expect_dropped("old")
+    expect send("old", "") == "{test_request} {data(1, 1, interrogation(7))} closed"
   })
 }
 
@@ -2017,7 +2027,7 @@ test "whyever a link closes, a turbine whose value it logged is asked on its oth
   (text, reason) = each(
     ("", "the peer closed"),
     ("68 01", "a frame was malformed"),
-    ("68 04 43", "silent"),
+    ("68 04 43", "the session was idle for too long"),
     (test_request.repeat(unread_test_count), "its peer didn't read anything for too long"),
     (events(7, 1, 2), "can't write the log"),
     (too_many, "it spoke for too many turbines"),
@@ -2032,6 +2042,35 @@ test "whyever a link closes, a turbine whose value it logged is asked on its oth
 
     expect send("stays", "", 3s) == data(1, 1, interrogation(7)) and since.was_logged(reason)
     expect send("stays", acknowledgment(2), 10s) == "" and connected() == [7]
+  })
+}
+
+test "a closing's request waits for the send window, and merges with an operator's" {
+  with_server(["-k", "1", "-w", "1"], () => {
+    for name in ["old", "new"] {
+      open_link(name)
+      expect report(name, 0, [event(7, 1)]) == acknowledgment(1)
+    }
+
+    expect ask(7) == 202 and send("new", "") == data(1, 1, interrogation(7))
+    close("old")
+    expect send("new", "") == "" and ask(7) == 202
+    expect send("new", acknowledgment(2)) == data(2, 1, interrogation(7))
+    expect send("new", acknowledgment(3), 10s) == ""
+  })
+}
+
+test "a closing's request comes once, and doesn't wait for that link's last acknowledgment" {
+  with_server(["--t3", "1h"], () => {
+    open_link_with("stays", [event(7, 1)])
+    var turbine = TimedTurbine()
+    turbine.send_events(1)
+    turbine.send(test_request.repeat(65_536 / 6))  // The replies to these fill the connection.
+    wait(1s)
+    expect send("stays", test_reply) == test_request
+    turbine.send("68 01")
+    expect send("stays", "") == data(1, 1, interrogation(7)) and connected() == [7, 7]
+    expect send("stays", acknowledgment(2), 20s) == "" and connected() == [7]
   })
 }
 
@@ -2061,9 +2100,16 @@ test "when a turbine reconnects on several links at once, the old ones go and th
 
     wait(15s)
     expect replies[0].contains(acknowledgment(2)) and replies[0].contains(test_request)
-    expect send("0", "") == "closed"
-    expect replies[1].contains(test_request) and send("1", "") == "closed"
-    expect replies[2] == acknowledgment(1) and send("2", "") == ""
+    expect replies[1].contains(test_request)
+    for (name, sent) in [("0", 2), ("1", 1)] {
+      expect ["closed", "{data(1, sent, interrogation(7))} closed"].has(send(name, ""))
+    }
+
+    expect replies[2] == acknowledgment(1)
+
+    // The two closings may come together, and then one request does for both.
+    asked = data(1, 1, interrogation(7))
+    expect [asked, "{asked} {data(2, 1, interrogation(7))}"].has(send("2", ""))
     expect logged().sorted() == [0, 1, 2, 9].map(point => event(7, point))
   })
 }

@@ -3,7 +3,6 @@ import error
 import net
 import tasks
 import server/listener { Connection }
-import ./asdu { Address }
 import ./directory { Ending, Listing, Reason, TooManyTurbines }
 import ./event_log
 import ./farm
@@ -183,6 +182,10 @@ fn do_what_is_due(edit connection: Connection, edit link: Link, listing: Listing
   // No other link is tested early.
   claim before Link.request_test(_) { last Listing.take_requests returned taken and taken.has_test }
 
+  // No request is taken once a shutdown has begun, so the links that it closes cause no more
+  // frames.
+  claim before Listing.take_requests(_) { last listener.is_draining returned false }
+
   // A busy link is never idle, so a shutdown would otherwise wait for it.
   if listener.is_draining() { fail listener.EndReason.draining }
 
@@ -347,16 +350,8 @@ fn log_received(edit link: Link, listing: Listing) {
   restarted = link.incoming.unlogged.filter(farm.is_restart).map(asdu => asdu.address())
   last_entry = event_log.append(listing.peer, listing.id, link.incoming.unlogged)
   link.mark_logged()
-  listing.add_turbines(turbines, last_entry) catch e {
-    interrogate(restarted)  // This link has to close, but they may be on others.
-    fail e
-  }
-
-  interrogate(restarted)
-}
-
-fn interrogate(turbines: [Address]) {
-  for turbine in turbines { _ = directory.request_interrogation(turbine) }
+  listing.add_turbines(turbines, last_entry)  // If this fails, the link's ending asks them all.
+  for turbine in restarted { _ = directory.request_interrogation(turbine) }
 }
 
 fn send_due_frames(edit connection: Connection, edit link: Link) {

@@ -283,6 +283,10 @@ def a_farm_and_its_gateways_reconnect():
         alive.write([b"\x83\0\0\0"])
         assert dead.input.read() == b""
         assert time.monotonic() - logged_by < 6
+        for link, asked in [(alive, turbines[:1]), (new, turbines)]:
+            for turbine in asked:
+                link.expect_interrogation(turbine)
+                link.acknowledge()
         return alive, new
 
     farm = [[turbine] for turbine in range(1, 101)]
@@ -297,11 +301,32 @@ def a_farm_and_its_gateways_reconnect():
         assert len(Operator().call("GET", "/turbines")["turbines"]) == 2 * 100 + 2 * 1025
 
 
+def dead_links_go_however_their_entries_race():
+    def race(turbine):
+        dead, new = Link(), Link()
+        dead.send([reading(turbine, 1500)])
+        new.send([reading(turbine, 0)])
+        assert {dead.read(), dead.read()} == {b"\x43\0\0\0", acknowledgment(1)}
+        assert dead.input.read() == b""
+        assert new.read() == acknowledgment(1)
+        new.expect_interrogation(turbine)
+        new.acknowledge()
+        return new
+
+    turbines = range(1, 201)
+    with server("race", "-w", "1", "--t1", "5s", "--t2", "1s", "--t3", "300s"):
+        with ThreadPoolExecutor(len(turbines)) as pool:
+            kept = list(pool.map(race, turbines))
+        for link in kept:
+            link.expect_nothing_but_a_test_reply()
+        assert len(Operator().call("GET", "/turbines")["turbines"]) == len(turbines)
+
+
 for check in [a_farm_loses_nothing_in_a_kill, the_largest_receive_window_wraps,
               the_largest_send_window_wraps, a_silent_link_closes, a_reply_behind_a_burst_counts,
               a_flood_with_no_reply_closes, millions_of_points_fit_and_hold_up_no_other_link,
               the_largest_page_of_the_farm, a_reset_is_told_from_a_turbine_that_stops_reading,
-              a_farm_and_its_gateways_reconnect]:
+              a_farm_and_its_gateways_reconnect, dead_links_go_however_their_entries_race]:
     began = time.monotonic()
     check()
     print(f"{check.__name__}: {time.monotonic() - began:.1f} s")
