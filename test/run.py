@@ -322,11 +322,13 @@ def dead_links_go_however_their_entries_race():
         assert len(Operator().call("GET", "/turbines")["turbines"]) == len(turbines)
 
 
-for check in [a_farm_loses_nothing_in_a_kill, the_largest_receive_window_wraps,
-              the_largest_send_window_wraps, a_silent_link_closes, a_reply_behind_a_burst_counts,
-              a_flood_with_no_reply_closes, millions_of_points_fit_and_hold_up_no_other_link,
-              the_largest_page_of_the_farm, a_reset_is_told_from_a_turbine_that_stops_reading,
-              a_farm_and_its_gateways_reconnect, dead_links_go_however_their_entries_race]:
-    began = time.monotonic()
-    check()
-    print(f"{check.__name__}: {time.monotonic() - began:.1f} s")
+if __name__ == "__main__":
+    for check in [a_farm_loses_nothing_in_a_kill, the_largest_receive_window_wraps,
+                  the_largest_send_window_wraps, a_silent_link_closes,
+                  a_reply_behind_a_burst_counts, a_flood_with_no_reply_closes,
+                  millions_of_points_fit_and_hold_up_no_other_link,
+                  the_largest_page_of_the_farm, a_reset_is_told_from_a_turbine_that_stops_reading,
+                  a_farm_and_its_gateways_reconnect, dead_links_go_however_their_entries_race]:
+        began = time.monotonic()
+        check()
+        print(f"{check.__name__}: {time.monotonic() - began:.1f} s")
