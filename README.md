@@ -7,6 +7,7 @@ A server that receives wind turbines' events over IEC 60870-5-104, and logs them
     stet build
     export TOKEN=$(od -An -N16 -tx1 /dev/urandom | tr -d ' ')
     OPERATOR_TOKENS=ann:$TOKEN tmp/main --listen 127.0.0.1:2404 --http 127.0.0.1:8080 &
+    SERVER=$!
 
 OPERATOR_TOKENS is a comma-separated list of `name:token` pairs. The log is kept in the folder that `--data` names, or in ./data. Why each link closed goes to standard error.
 
@@ -74,6 +75,61 @@ A reading that the network held up can arrive on an old link after a newer one o
 
 The points are kept on disk, and each event writes a row, at about 200,000 a second. The first start on a log from before they were kept reads it all, which took 3 s for 400,000 entries. The earlier build won't open the log after that, so back it up first if you may go back.
 
+## Recovering from a damaged log
+The log is the whole of its folder, and the only way to mend it is from a backup, so make them regularly. These steps follow on from "Running it", in the same shell. If you give `--data` or other options, use them here too, and if something else runs the server, stop and start it by that.
+
+### Backing up
+Stop the server, and wait for it to exit, since a copy of a running server's folder may be broken. Turbines can't connect until it's started again.
+
+    kill $SERVER; wait $SERVER
+
+Copy the folder. The copy only gets its name once it's whole and on the disk.
+
+    BACKUP=backups/$(date -u +%Y%m%dT%H%M%SZ)
+    mkdir -p backups && cp -a data/. "$BACKUP.partial" && sync -f backups && mv -T "$BACKUP.partial" "$BACKUP"
+
+Start the server again.
+
+    OPERATOR_TOKENS=ann:$TOKEN tmp/main --listen 127.0.0.1:2404 --http 127.0.0.1:8080 &
+    SERVER=$!
+
+Then copy the backup to another machine. Keep several, since a copy has any damage that the folder already had. The server isn't told of these backups, so it still says at each start that it knows of none.
+
+### Restoring
+**A restore loses every entry that was logged after the backup, and new entries reuse their numbers.** Turbines don't send acknowledged events again. So first save what `/events` will still show, and afterward have anything that follows the log by `after` go back to the restored `as_of`.
+
+Stop the server, if it's running.
+
+    kill $SERVER; wait $SERVER
+
+Choose a backup from before the damage. This picks the newest.
+
+    BACKUP=$(ls -d backups/*Z | tail -n 1)
+
+Put a copy of it in the folder's place. The damaged folder is kept as data.~1~, or the next such name.
+
+    rm -rf data.new && cp -a "${BACKUP:?}/." data.new && sync -f data.new && mv -T --backup=numbered data.new data
+
+If that printed no error, start the server. Every value is stale until its turbine reports it again.
+
+    OPERATOR_TOKENS=ann:$TOKEN tmp/main --listen 127.0.0.1:2404 --http 127.0.0.1:8080 &
+    SERVER=$!
+
+### How damage shows
+Recent entries are in the journal, which is state.0 and state.1, and older ones are in the table files, store/*.table.
+
+| Damage | What the server does | Standard error says |
+|-|-|-|
+| A changed byte among a table file's rows | It starts and seems well, but replies 500 `damaged` to a request that reads those rows. Later, maybe by hundreds of thousands of entries, it can't log any more. Each link then closes as `log_failed` at its next event, even after a restart | `….table is damaged`, but only once those rows are read or merged |
+| A table file that's missing, cut short or changed at its end | It won't start | `the store's folder is damaged or incomplete` |
+| A journal that's missing or has a changed byte | It won't start | `the journal is damaged` |
+| A journal that's cut short after a shutdown | It won't start | `the journal … is cut short`, or that it's damaged |
+| A journal that's cut short, or changed in its last write, after a kill, a crash or a power failure | **It may start without the later entries, though they were acknowledged,** and reuse their numbers | If it starts, at most that some bytes `weren't complete lines` |
+
+**So a cut journal can go unnoticed.** It looks just like a write that the crash interrupted, which loses nothing that was acknowledged. The only sure sign is an `as_of` that's lower than one you've seen before.
+
+If standard error names a table file and a backup has a good one of the same name, try that before a restore, since it loses no entries. Stop the server, copy the file into data/store, and start it again.
+
 ## What's implemented
 - Data (I), acknowledgment (S) and control (U) frames, with STARTDT and with TESTFR in both directions.
 - Single and double points, step positions, bitstrings, normalized, scaled and float values, and counters, each with its quality flags and with or without a CP56Time2a time (types 1 to 15 odd, and 30 to 37).
@@ -131,6 +187,7 @@ The rest is only tested:
 - That a link closes if its turbine stops reading or stalls partway through a frame, and that its waiting interrogations are dropped when it closes.
 - That a reply about the farm's state is what the log says up to `as_of`, through crashes and races, and on an older log. A plain model checks both routes.
 - Why a link is said to have closed, that a restarted turbine is interrogated, and that millions of points neither use up the memory nor cost another turbine its link. That replies and starts stay fast as the log grows was only measured by hand.
+- The steps for backing up and restoring, which a script runs from this page, and what each kind of damage says. That a damaged table file later stops all logging, and that copying that one file mends it, was only tried by hand.
 - That the options reach the links, shutting down, and the operators' routes.
 
 The tests' turbines were written from the same knowledge of the standard as the server, and it hasn't met a real controller.
