@@ -2299,15 +2299,17 @@ OldState is saved_state.Stored {
   fn rules(_before: OldState, _after: OldState, edit _tx: saved_state.Tx) {}
 }
 
-fn write_old_log() {
+// Writes five entries, and then this many that each say they have 127 events.
+fn write_old_log(padding: Size) {
   old_database = saved_state.Database<OldState>.new()
-  asdus = [
+  var asdus: List<Text> = [
     reading(7, 1, 1.0),
     reading(8, 1, 2.0),
     reading(7, 1, 3.0),
     restart(7),
     reading(7, 1, 5.0, "83"),
   ]
+  asdus.grow_by(padding, "7e ff 03 00 07 00")
   with saved_state.Store = saved_state_disk.open_in(old_database, "data") {
     old_database.change(
       rules.no_caller(),
@@ -2326,12 +2328,13 @@ fn write_old_log() {
 
 fn either_build() -> u8 {
   if Env.get("BUILD") != "old" { return main() }
-  write_old_log() catch _ { return 1 }
+  write_old_log(Env.get("PADDING")?.to_int() else panic("no padding")) catch _ { return 1 }
   0
 }
 
-test "an older log shows its full state, whatever fails in its first start, and is then added to" {
-  variable = "OPERATOR_TOKENS=ann:{token}"
+// The server hasn't started when the scenario begins. `start(["BUILD=new"])` does that.
+fn with_old_log(padding: Size, scenario: fn()) {
+  (variable, size) = ("OPERATOR_TOKENS=ann:{token}", "PADDING={padding}")
   settings: List<Str> = [
     "--listen",
     "127.0.0.1:2404",
@@ -2341,9 +2344,16 @@ test "an older log shows its full state, whatever fails in its first start, and 
     "1",
     "BUILD=old",
     variable,
+    size,
   ]
   scenarios.run(either_build, autostart: false, settings: settings, () => {
     expect run_command("").exit_code == 0
+    scenario()
+  })
+}
+
+test "an older log shows its full state, whatever fails in its first start, and is then added to" {
+  with_old_log(0, () => {
     simulate(() => start(["BUILD=new"]))
     start([])  // In some orders, the first `start` returns before the server has begun.
 
@@ -2355,5 +2365,38 @@ test "an older log shows its full state, whatever fails in its first start, and 
     open_link("a")
     expect report("a", 0, [reading(7, 2, 6.0)]) == acknowledgment(1)
     expect points_of(7) == ["1=3 #3 stale", "2=6 #6 fresh"]
+  })
+}
+
+fn progress_lines(since: Checkpoint) -> List<Text> {
+  since.log_lines().filter(line => line.contains("older log"))
+}
+
+test "the first start on an older log says that it's being read and how far it is, and no other does" {
+  with_old_log(95, () => {
+    set_disk_fault(:slow(2s))
+    var since = checkpoint()
+    start(["BUILD=new"])
+    expect progress_lines(since) == [
+      "reading an older log of 100 entries, to work out the farm's state before listening",
+      "older log: 45 of 100 entries are done",
+      "older log: 85 of 100 entries are done",
+      "older log: 100 of 100 entries are done",
+    ]
+    expect operator().get("/state").int_at("as_of") == 100
+
+    set_disk_fault(:ok)
+    since = checkpoint()
+    start([])
+    expect progress_lines(since) == []
+  })
+}
+
+test "a start on an empty folder says nothing of an older log" {
+  variable = "OPERATOR_TOKENS=ann:{token}"
+  scenarios.run(main, autostart: false, settings: [variable], () => {
+    since = checkpoint()
+    start(["--listen", "127.0.0.1:2404", "--http", "127.0.0.1:8090"])
+    expect logged() == [] and progress_lines(since) == []
   })
 }
