@@ -2372,13 +2372,21 @@ fn progress_lines(since: Checkpoint) -> List<Text> {
   since.log_lines().filter(line => line.contains("older log"))
 }
 
+// What the last line of progress says, or 0 if there's none yet.
+fn entries_done(since: Checkpoint, total: Size) -> Int {
+  line =
+    progress_lines(since).last_where(it => it.contains("of {total} entries are done")) else return 0
+  line.words().get(2)?.to_int() else panic("that's no count")
+}
+
 test "the first start on an older log says that it's being read and how far it is, and no other does" {
   with_old_log(95, () => {
     set_disk_fault(:slow(2s))
     var since = checkpoint()
     start(["BUILD=new"])
+    expect scenarios.becomes_true(1m, () => since.was_logged("listening on"))
     expect progress_lines(since) == [
-      "reading an older log of 100 entries, to work out the farm's state before listening",
+      "reading an older log, to work out the farm's state before listening",
       "older log: 45 of 100 entries are done",
       "older log: 85 of 100 entries are done",
       "older log: 100 of 100 entries are done",
@@ -2389,6 +2397,32 @@ test "the first start on an older log says that it's being read and how far it i
     since = checkpoint()
     start([])
     expect progress_lines(since) == []
+  })
+}
+
+type Padding = Int where 0 <= it <= 600  // Each 40 of these take a write.
+type SyncMs = Int where 0 <= it <= 3_900
+
+test "however long an older log is and however slow the disk, its count rises at least every 5 s" (
+  padding: Padding,
+  sync_ms: SyncMs,
+) {
+  set_time_limit(120s)
+  total = padding + 5
+  with_old_log(padding, () => {
+    set_disk_fault(:slow(1ms * sync_ms), optional: true)
+    since = checkpoint()
+    _ = tasks.all(
+      () => start(["BUILD=new"]),
+      () => {
+        expect scenarios.becomes_true(1m, () => not progress_lines(since).is_empty())
+        var done = 0
+        while done < total {
+          expect scenarios.becomes_true(5s, () => entries_done(since, total) > done)
+          done = entries_done(since, total)
+        }
+      },
+    )
   })
 }
 
