@@ -46,4 +46,4 @@ Should a link that closes for having too many turbines have them all interrogate
 - A turbine's `closed` is about the last link to close that carried one of its ASDUs, even one that couldn't be logged or that was a turbine too many. A link that ends for a reason with no name of its own, such as a shutdown, is `hung_up`.
 - An event that has just been logged is stale until `GET /turbines` lists its turbine on that link, which is before it's acknowledged. A closing or a restart makes values stale even if it comes after the reply's `as_of`.
 - The limit of 20 named points counts a repeat once, and `points=` names none. An `after` has to be a point from 0 to 16,777,215, or an address from 0 to 65,535, and needn't be one that exists.
-- The first start on a log from before the farm's state was kept reads all of it before it listens, and needs room on the disk. If it's stopped, the next start carries on from there.
+- The first start on a log from before the farm's state was kept reads all of it before it listens, and needs room on the disk. If it's stopped, the next start carries on from there, and reports its progress in the same way.

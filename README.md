@@ -73,7 +73,13 @@ A reading that the network held up can arrive on an old link after a newer one o
 - A value is stale once the link that carried it has closed, so all are after the server restarts. It's also stale once its turbine has restarted, which an `initialized` entry says. The server then interrogates that turbine.
 - A turbine that isn't connected has `"closed":{"at":…,"reason":…}`, unless none of its links has closed since the server started. The reason is `overdue` (a late reply, a stall partway through a frame, or not reading), `bad_frame`, `hung_up` (closed by the turbine, or broken), `too_many_turbines` or `log_failed`.
 
-The points are kept on disk, and each event writes a row, at about 200,000 a second. The first start on a log from before they were kept reads it all, which took 3 s for 400,000 entries. The earlier build won't open the log after that, so back it up first if you may go back.
+The points are kept on disk, and each event writes a row, at about 200,000 a second.
+
+The first start on a log from before the points were kept reads it all, and no turbine can connect until it's done. **The time goes by the number of events, not of entries,** and is longer if they're spread over many points. 600,000 entries of 48 floats each are 29 million events. They took 11 s over 48 points, 90 s over 240,000, and 270 s over 16 million with 128 MB of memory. Standard error says that the log is being read, and then how many entries are done, about once a second unless the disk holds it up:
+
+    older log: 13335 of 600000 entries are done
+
+The earlier build won't open the log after that, so back it up first if you may go back.
 
 ## Recovering from a damaged log
 The log is the whole of its folder, and the only way to mend it is from a backup, so make them regularly. These steps follow on from "Running it", in the same shell. If you give `--data` or other options, use them here too, and if something else runs the server, stop and start it by that.
@@ -187,6 +193,7 @@ The rest is only tested:
 - That a link closes if its turbine stops reading or stalls partway through a frame, and that its waiting interrogations are dropped when it closes.
 - That a reply about the farm's state is what the log says up to `as_of`, through crashes and races, and on an older log. A plain model checks both routes.
 - Why a link is said to have closed, that a restarted turbine is interrogated, and that millions of points neither use up the memory nor cost another turbine its link. That replies and starts stay fast as the log grows was only measured by hand.
+- That the first start on an older log reports its progress at least every 5 s, and that no other start does.
 - The steps for backing up and restoring, which a script runs from this page, and what each kind of damage says. That a damaged table file later stops all logging, and that copying that one file mends it, was only tried by hand.
 - That the options reach the links, shutting down, and the operators' routes.
 

@@ -2,6 +2,7 @@
 // lost even if the server can't decode it.
 import server/rules
 import server/saved_state
+import server/saved_state_disk
 import server/store
 import ./asdu { Address, Asdu }
 import ./directory { LinkId }
@@ -90,12 +91,28 @@ fn State.add(edit self, now: Moment, peer: Str, link: LinkId, asdus: [Asdu]) {
   }
 }
 
+// A report waits for the change that's under way, so this leaves it time to come within 5 s.
+const report_interval = 1s
+
 // Brings the farm up to date with a log that was written before it was kept. Call this before
 // `append`. Each change saves its progress, so a start that's stopped loses little.
 pub fn catch_up() {
-  while not database.state().is_caught_up() {
-    database.change(rules.no_caller(), (state, _) => state.apply_old_entries(events_per_change))
-  }
+  if database.state().is_caught_up() { return }
+  total = database.state().last_id
+  Log.line("reading an older log, to work out the farm's state before listening")
+
+  // The store's upkeep hasn't begun, so nothing else writes and merges its files.
+  saved_state_disk.run_engine(() => {
+    var reported_at = Clock.monotonic()
+    while not database.state().is_caught_up() {
+      database.change(rules.no_caller(), (state, _) => state.apply_old_entries(events_per_change))
+      (done, now) = (database.state().farm.as_of, Clock.monotonic())
+      if done == total or now - reported_at >= report_interval {
+        Log.line("older log: {done} of {total} entries are done")
+        reported_at = now
+      }
+    }
+  })
 }
 
 fn State.is_caught_up(self) -> Bool { @farm.as_of == @last_id }
