@@ -3,6 +3,7 @@ import error
 import net
 import tasks
 import server/listener { Connection }
+import ./asdu { Address }
 import ./directory { Ending, Listing, Reason, TooManyTurbines }
 import ./event_log
 import ./farm
@@ -302,6 +303,7 @@ fn receive_frames(
   var deadline = read_ahead_for_replies(edit connection, link, read_at)
   while take_frame(edit connection) is some(frame) {
     invariant last read_ahead_for_replies(_, _, at) returned _ and at == read_at
+    invariant event_log.append never failed
 
     link.receive(frame, Arrival { ..arrival, latest: read_at })
     if frame is :data(_, _, payload) { unlogged_events += payload.count() }
@@ -351,7 +353,11 @@ fn log_received(edit link: Link, listing: Listing) {
   last_entry = event_log.append(listing.peer, listing.id, link.incoming.unlogged)
   link.mark_logged()
   listing.add_turbines(turbines, last_entry)  // If this fails, the link's ending asks them all.
-  for turbine in restarted { _ = directory.request_interrogation(turbine) }
+  interrogate(restarted)
+}
+
+fn interrogate(turbines: [Address]) {
+  for turbine in turbines { _ = directory.request_interrogation(turbine) }
 }
 
 fn send_due_frames(edit connection: Connection, edit link: Link) {
