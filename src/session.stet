@@ -116,6 +116,12 @@ spec fn has_checked_for_interruptions() -> Bool {
   listener.is_draining returned false and Listing.take_requests called
 }
 
+// Whether each write so far has succeeded, and been followed by a check for interruptions.
+spec fn is_ready_to_write() -> Bool {
+  event_log.append never failed
+    and after event_log.append returned _ { has_checked_for_interruptions() }
+}
+
 // Sends what's due, waits, and then handles what has arrived. The socket doesn't say when its input
 // came, so `unread_since` is when it was last known to be empty. Anything in it came after that.
 fn run_round(
@@ -283,9 +289,11 @@ fn receive_frames(
   proved require not link.incoming.is_full()
 
   claim if succeeds { not link.incoming.is_full() }
-  claim if succeeds { event_log.append never failed }
   claim if succeeds { not has_faulted() }
   claim before Link.receive(_) { not has_faulted() }
+  claim before send_due_frames(_) { not has_faulted() }
+  claim before event_log.append(_) { is_ready_to_write() }
+  claim if succeeds or fails Fault(_) { is_ready_to_write() }
 
   // The link is given every frame, as it arrived.
   claim before Link.receive(_, frame) { last take_frame returned some(taken) and frame == taken }
@@ -303,7 +311,6 @@ fn receive_frames(
   var deadline = read_ahead_for_replies(edit connection, link, read_at)
   while take_frame(edit connection) is some(frame) {
     invariant last read_ahead_for_replies(_, _, at) returned _ and at == read_at
-    invariant event_log.append never failed
 
     link.receive(frame, Arrival { ..arrival, latest: read_at })
     if frame is :data(_, _, payload) { unlogged_events += payload.count() }
