@@ -1,5 +1,8 @@
 // Starts the built server on a large log from before the farm's state was kept, and times what it
 // says. The test runner sets PROGRAM and PORT.
+//
+// Stet warns that this file's saved types aren't recorded. Leave them so, since `stet accept` would
+// add them to the server's own history in saved/.
 import exec
 import net
 import settings
