@@ -26,6 +26,7 @@ claim never uses session.send_batch except [session.send_due_frames]
 claim never uses session.run_round except [session.exchange_frames]
 claim never uses link.Link.receive except [session.run_round]
 claim never uses link.Link.request_test except [session.do_what_is_due]
+claim never uses directory.Listing.take_requests except [session.do_what_is_due]
 claim never uses session.wait_for_work except [session.run_round]
 claim never uses listener.Connection.wait_for_more_input_or except [session.wait_for_work]
 
