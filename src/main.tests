@@ -1,85 +1,33 @@
 // These tests run the real main on a simulated network, disk and clock. They write and read frames
 // by hand, so that they share nothing with the server's own code for that.
-import codec
 import net
 import sim
 import tasks
 import time
 import server/rules
-import server/store
 import server/scenarios {
-  Checkpoint, TestClient, anonymous, checkpoint, close, connect_to, kill, power_loss, run_command,
-  send_sigterm, set_disk_fault, start, wait, write_bytes, write_bytes_until,
+  Checkpoint, anonymous, checkpoint, close, kill, power_loss, run_command, send_sigterm,
+  set_disk_fault, start, wait, write_bytes, write_bytes_until,
 }
+import server/store
 import ./asdu { Asdu }
 import ./helpers { hex }
+import ./scenes/helpers/operator {
+  ask, connected, entry_time, logged, logged_from, operator, points_at, points_of, standing,
+  turbines_at,
+}
+import ./scenes/helpers/setup { short_timers, token, wait_until, with_server }
+import ./scenes/helpers/turbine {
+  Awaited, connect, expect_at, open_link, open_link_awaiting, open_link_with, read_through, report,
+  send, send_without_reading, unread_test_count,
+}
+import ./scenes/helpers/wire {
+  acknowledgment, acknowledgments, data, event, events, float_at, interrogate_all, interrogation,
+  largest_event, reading, restart, spaced, start_confirmation, start_request, test_reply,
+  test_request,
+}
 
 with scenarios
-
-const token = "0123456789abcdef0123456789abcdef"
-
-const start_request = "68 04 07 00 00 00"
-const start_confirmation = "68 04 0b 00 00 00"
-const test_request = "68 04 43 00 00 00"
-const test_reply = "68 04 83 00 00 00"
-const interrogate_all = "64 01 06 00 ff ff 00 00 00 14"
-
-fn with_server(flags: [Str], scenario: fn()) {
-  var settings: List<Str> = ["--listen", "127.0.0.1:2404", "--http", "127.0.0.1:8090"]
-  variable = "OPERATOR_TOKENS=ann:{token}"
-  settings.push(variable)
-  settings.extend(flags)
-  scenarios.run(main, settings: settings, scenario)
-}
-
-fn operator() -> TestClient { anonymous().with_header("authorization", "Bearer {token}") }
-
-// The ASDUs in the log, in hex.
-fn logged() -> List<Text> {
-  page = operator().get("/events?limit=1000")
-  List.filled_by(page.int_at("entries.size"), i => page.text_at("entries.{i}.asdu"))
-}
-
-// ## Playing a turbine
-
-fn spaced(bytes: [u8]) -> Text { bytes.map(byte => codec.hex([byte])).join(" ") }
-
-fn number(count: Int) -> Text { spaced(u16(count % 32_768 * 2).le_bytes()) }
-
-fn acknowledgment(count: Int) -> Text { "68 04 01 00 {number(count)}" }
-
-fn data(sent: Int, received: Int, asdu: Str) -> Text {
-  "68 {spaced([u8(4 + hex(asdu).size)])} {number(sent)} {number(received)} {spaced(hex(asdu))}"
-}
-
-// The ASDU that says that a turbine's point has turned on.
-fn event(turbine: u8, point: Int) -> Text {
-  codec.hex([1, 1, 3, 0, turbine, 0, u8(point), 0, 0, 1])
-}
-
-// The data frames with the numbers from `first` up to `end`. Each one's point is its number.
-fn events(turbine: u8, first: Size, end: Size) -> Text {
-  List.filled_by(end - first, i => data(first + i, 1, event(turbine, first + i))).join(" ")
-}
-
-// Sends frames on the named link, and returns what arrives first, followed by "closed" if it
-// closes.
-fn send(name: Str, text: Str, timeout: Duration = 500ms) -> Text {
-  reply = write_bytes(name, hex(text), timeout)
-  "{spaced(reply.bytes())}{if reply.is_closed() { " closed" } else { "" }}".trim()
-}
-
-fn connect(name: Str) {
-  connect_to(name, 2404)
-  expect send(name, "") == start_request
-}
-
-// Starts data transfer, and acknowledges the server's first data frame.
-fn open_link(name: Str) {
-  connect(name)
-  expect send(name, start_confirmation) == data(0, 0, interrogate_all)
-  expect send(name, acknowledgment(1)) == ""
-}
 
 // ## Logging and acknowledging
 
@@ -245,14 +193,6 @@ test "a stray test reply or start confirmation is ignored" {
 
 // ## Timers
 
-// Expects the link to be silent until this many seconds after a checkpoint, and then to give this.
-// A scene's own steps add just over 150 ms, as they do for a reply that comes at once.
-fn expect_at(since: Checkpoint, seconds: Int, name: Str, expected: Str) {
-  expect send(name, "", 1h) == expected
-  elapsed_ms = checkpoint().at - since.at
-  expect seconds * 1000 <= elapsed_ms <= seconds * 1000 + 155
-}
-
 test "events are acknowledged t2 after the first one that's waiting" {
   with_server(["--t2", "4s"], () => {
     open_link("a")
@@ -336,21 +276,6 @@ test "a reply that arrives in time counts, even if the server is waiting for the
     expect send("a", test_request) == test_reply
   })
 }
-
-type Awaited = acknowledgment | test_reply
-
-// Opens a link whose turbine has just been sent something that it has to reply to. Returns how many
-// data frames the turbine has acknowledged.
-fn open_link_awaiting(name: Str, awaited: Awaited) -> Int {
-  connect(name)
-  expect send(name, start_confirmation) == data(0, 0, interrogate_all)
-  if awaited is :acknowledgment { return 0 }
-  expect send(name, acknowledgment(1), 1h) == test_request
-  1
-}
-
-// An ASDU of 249 bytes from turbine 7, with 48 readings.
-fn largest_event(point: Int) -> Text { "0db003000700{point.hex(2)}0000{"0090bb4400".repeat(48)}" }
 
 test "a reply that arrives in time counts, even behind a burst of the largest frames" {
   (awaited, count, reply) = each(
@@ -485,13 +410,6 @@ test "a turbine hasn't stalled if the rest of a frame arrives during a long wait
   })
 }
 
-// The replies to this many tests are more than the 64 KB that a scene's connection holds.
-const unread_test_count = 16_000
-
-fn send_without_reading(name: Str, text: Str) {
-  _ = write_bytes_until(name, hex(text), 0s, _ => true)
-}
-
 test "a link closes t1 after its turbine stops reading, while a healthy one carries on" {
   with_server(["-w", "1", "--t1", "12s", "--t3", "100s"], () => {
     open_link("deaf")
@@ -521,17 +439,6 @@ test "a reply that arrives in time counts, even if the server is waiting for the
 }
 
 // ## Asking for a turbine's state
-
-fn interrogation(turbine: u8) -> Text { "64 01 06 00 {spaced([turbine])} 00 00 00 00 14" }
-
-fn ask(turbine: Int) -> Int {
-  operator().post("/turbines/{turbine}/interrogation", "").status()
-}
-
-fn connected() -> List<Int> {
-  list = operator().get("/turbines")
-  List.filled_by(list.int_at("turbines.size"), i => list.int_at("turbines.{i}.turbine"))
-}
 
 test "an operator's request goes to that turbine alone, and its answer is logged" {
   with_server([], () => {
@@ -654,17 +561,6 @@ fn send_backlog(name: Str, count: Size, write_time: Duration) -> Checkpoint {
   since = checkpoint()
   send_without_reading(name, List.filled_by(count, i => data(i, 0, event(7, i % 256))).join(" "))
   since
-}
-
-// Returns all that the server sends, until it has sent `ending` or closed the link.
-fn read_through(name: Str, ending: Str) -> Text {
-  reply = write_bytes_until(name, [], 1h, so_far => spaced(so_far.bytes()).contains(ending))
-  "{spaced(reply.bytes())}{if reply.is_closed() { " closed" } else { "" }}"
-}
-
-// The acknowledgments of this many full windows.
-fn acknowledgments(count: Size, window: Size = 1) -> Text {
-  List.filled_by(count, i => acknowledgment((i + 1) * window)).join(" ")
 }
 
 test "a link whose reply is overdue closes, even with a backlog left to log" {
@@ -1116,41 +1012,6 @@ test "however the server is held up, a link is only tested t3 after its last fra
 const at_nine = "00 00 00 09 66 01 1b"
 const at_eight = "00 00 00 08 66 01 1b"
 
-fn float_at(point: Int, value: F32, flags: Str = "00") -> Text {
-  "{spaced(u32(point).le_bytes()[..3])} {spaced(value.bits().le_bytes())} {flags}"
-}
-
-// `cause` also has the bits for a test and for a negative entry.
-fn reading(turbine: u8, point: Int, value: F32, cause: Str = "03") -> Text {
-  "0d 01 {cause} 00 {spaced([turbine])} 00 {float_at(point, value)}"
-}
-
-fn restart(turbine: u8, cause: Str = "04") -> Text {
-  "46 01 {cause} 00 {spaced([turbine])} 00 00 00 00 00"
-}
-
-// Sends ASDUs, numbered from `first`, on a link that has acknowledged one data frame. Returns what
-// the server sends.
-fn report(name: Str, first: Size, asdus: [Text]) -> Text {
-  send(name, List.filled_by(asdus.size, i => data(first + i, 1, asdus[i])).join(" "))
-}
-
-fn entry_time(id: Int) -> Text {
-  operator().get("/events?after={id - 1}").text_at("entries.0.logged_at")
-}
-
-// The points in a reply, each with its value, its entry and whether it's stale.
-fn points_at(path: Str, field: Str = "points") -> List<Text> {
-  reply = operator().get(path)
-  List.filled_by(reply.int_at("{field}.size"), i => {
-    parts = ["point", "value", "entry"].map(name => reply.json_at("{field}.{i}.{name}"))
-    age = if reply.json_at("{field}.{i}.is_stale") == "true" { "stale" } else { "fresh" }
-    "{parts[0]}={parts[1]} #{parts[2]} {age}"
-  })
-}
-
-fn points_of(turbine: Int) -> List<Text> { points_at("/turbines/{turbine}/state") }
-
 // The ticket's case 1.
 fn play_first_readings() {
   open_link("A")
@@ -1242,19 +1103,6 @@ test "a value from before the server restarted is stale, though a new link has i
     expect report("after", 0, [event(7, 2)]) == acknowledgment(1)
     expect points_of(7) == ["1=true #1 stale", "2=true #2 fresh"]
   })
-}
-
-// Returns "connected", or else why the turbine's last link closed.
-fn standing(turbine: Int) -> Text {
-  state = operator().get("/turbines/{turbine}/state")
-  is_connected = state.json_at("is_connected") == "true"
-  expect is_connected == connected().has(turbine)
-  if not state.contains(`"closed"`) {
-    return if is_connected { "connected" } else { "not seen" }
-  }
-
-  expect not is_connected
-  state.text_at("closed.reason")
 }
 
 test "a turbine's state says when and why its link closed, and its values are then stale" {
@@ -1350,12 +1198,6 @@ test "a restart that closes its link, as a turbine too many, is still asked abou
     expect send("own", "") == "{test_request} {data(1, 1, interrogation(7))}"
     expect standing(7) == "connected" and points_of(7) == ["1=true #1 stale"]
   })
-}
-
-// The turbines in a reply about the whole farm.
-fn turbines_at(path: Str) -> List<Int> {
-  reply = operator().get(path)
-  List.filled_by(reply.int_at("turbines.size"), i => reply.int_at("turbines.{i}.turbine"))
 }
 
 fn numbers_to(end: Size) -> Text { List.filled_by(end, i => "{i}").join(",") }
@@ -1585,18 +1427,6 @@ fn two_readings(turbine: Int) -> List<Text> {
 }
 
 // ## Reconnecting
-
-const short_timers: List<Str> = ["--t1", "2s", "--t2", "1s", "--t3", "60s"]
-
-// Opens a link that carries these ASDUs, and waits for their acknowledgment.
-fn open_link_with(name: Str, asdus: [Text]) {
-  open_link(name)
-  expect report(name, 0, asdus) == "" and send(name, "", 1h) == acknowledgment(asdus.size)
-}
-
-fn wait_until(since: Checkpoint, elapsed: Duration) {
-  wait(elapsed - 1ms * (checkpoint().at - since.at))
-}
 
 fn expect_dropped(name: Str) { expect send(name, "") == "{test_request} closed" }
 
@@ -2200,8 +2030,6 @@ test "whatever fails as a turbine reconnects, no event that was acknowledged is 
     }
   })
 }
-
-fn logged_from(turbine: u8) -> List<Text> { logged().filter(asdu => hex(asdu)[4] == turbine) }
 
 // With `only: []` there are no faults, and just the order of the server's tasks changes.
 test "turbines and operators that act at once each get their own answers" {
