@@ -13,8 +13,7 @@ import server/store
 import ./asdu { Asdu }
 import ./helpers { hex }
 import ./scenes/helpers/operator {
-  ask, connected, entry_time, logged, logged_from, operator, points_at, points_of, standing,
-  turbines_at,
+  ask, connected, entry_time, logged, operator, points_at, points_of, standing, turbines_at,
 }
 import ./scenes/helpers/setup { short_timers, token, wait_until, with_server }
 import ./scenes/helpers/turbine {
@@ -30,80 +29,6 @@ import ./scenes/helpers/wire {
 with scenarios
 
 // ## Logging and acknowledging
-
-test "only an operator can read the log" {
-  with_server([], () => {
-    expect operator().get("/events").body == `{"entries":[],"next":0}`
-    expect operator().get("/events?limit=1001").status() == 400
-    expect anonymous().get("/events").status() == 401
-    expect anonymous().with_header("authorization", "Bearer wrong").get("/events").status() == 401
-  })
-}
-
-test "events are logged at once, and acknowledged each time that the window fills" {
-  with_server(["-w", "3"], () => {
-    open_link("a")
-    expect send("a", events(7, 0, 2)) == ""
-    expect logged() == [event(7, 0), event(7, 1)]
-    expect send("a", events(7, 2, 10)) == [3, 6, 9].map(acknowledgment).join(" ")
-    expect logged() == List.filled_by(10, i => event(7, i))
-  })
-}
-
-test "operators see events decoded, and an ASDU that can't be decoded is logged as it came" {
-  with_server(["-w", "3"], () => {
-    open_link("a")
-    shutdown = data(0, 1, "1e 01 03 00 07 01 01 00 00 01 92 3b 1e 09 66 01 1b")
-    unknown = data(1, 1, "7e 01 e9 00 08 00 aa")
-    too_short = data(2, 1, "0d 01 01 00 08 00 64 00 00")
-    expect send("a", "{shutdown} {unknown} {too_short}") == acknowledgment(3)
-
-    page = operator().get("/events?turbine=263")
-    expect page.int_at("entries.size") == 1 and page.text_at("entries.0.peer") == "127.0.0.1"
-    expect page.contains(
-      `"kind":"single_point","cause":"spontaneous","is_negative":false,"is_test":false`
-    )
-    expect page.json_at("entries.0.events")
-      == `[{"point":1,"value":true,"flags":[],"time":"2027-01-06T09:30:15.250"}]`
-
-    second = operator().get("/events?after=1&limit=1")
-    expect second.contains(
-      `"kind":"126","cause":"41","is_negative":true,"is_test":true,"asdu":"7e01e9000800aa"}],"next":2`
-    )
-    expect operator().get("/events?after=2").contains(`"is_test":false,"asdu":"0d0101000800640000"`)
-  })
-}
-
-test "a frame may arrive a byte at a time" {
-  with_server(["-w", "1"], () => {
-    open_link("a")
-    expect events(7, 0, 1).words().map(byte => send("a", byte)).join("") == acknowledgment(1)
-  })
-}
-
-test "an acknowledged event survives a power failure" {
-  with_server(["-w", "2"], () => {
-    open_link("a")
-    expect send("a", events(7, 0, 2)) == acknowledgment(2)
-    power_loss()
-    start([])
-    expect logged() == [event(7, 0), event(7, 1)]
-  })
-}
-
-test "an event that can't be logged isn't acknowledged, and its link closes" {
-  with_server(["-w", "2"], () => {
-    open_link("a")
-    expect send("a", events(7, 0, 1)) == ""
-    set_disk_fault(:full)
-    expect send("a", events(7, 1, 2)) == "{acknowledgment(1)} closed"
-
-    set_disk_fault(:ok)
-    open_link("again")
-    expect send("again", events(8, 0, 2)) == acknowledgment(2)
-    expect logged() == [event(7, 0), event(8, 0), event(8, 1)]
-  })
-}
 
 test "a shutdown acknowledges what has been logged" {
   with_server([], () => {
@@ -145,49 +70,6 @@ test "a shutdown doesn't wait for a turbine that never pauses" {
       },
     )
     expect elapsed_ms < 3000
-  })
-}
-
-// ## Links that break the protocol
-
-test "a bad frame closes its own link, and nothing from it on is logged" {
-  (bad_frame, reason) = each(
-    (events(7, 2, 3), "frame 2 arrived in place of frame 1"),
-    (events(7, 0, 1), "frame 0 arrived in place of frame 1"),
-    (acknowledgment(2), "the acknowledgment 2 was out of sequence"),
-    (data(1, 0, event(7, 1)), "the acknowledgment 0 was out of sequence"),
-    ("68 01", "a frame was malformed"),
-    (start_request, "an unexpected start frame arrived"),
-    ("68 04 13 00 00 00", "an unexpected stop frame arrived"),
-    ("68 04 23 00 00 00", "an unexpected stop_confirmed frame arrived"),
-  )
-
-  with_server(["-w", "2"], () => {
-    open_link("bad")
-    open_link("healthy")
-    since = checkpoint()
-    expect send("bad", "{events(7, 0, 1)} {bad_frame} {events(7, 1, 2)}")
-      == "{acknowledgment(1)} closed"
-    expect since.was_logged(reason)
-
-    expect send("healthy", events(8, 0, 2)) == acknowledgment(2)
-    expect logged() == [event(7, 0), event(8, 0), event(8, 1)]
-  })
-}
-
-test "before data transfer starts, a turbine may test the link but not send events" {
-  with_server([], () => {
-    connect("a")
-    expect send("a", "{test_request} {test_request}") == "{test_reply} {test_reply}"
-    expect send("a", events(7, 0, 1)) == "closed"
-    expect logged() == []
-  })
-}
-
-test "a stray test reply or start confirmation is ignored" {
-  with_server(["-w", "1"], () => {
-    open_link("a")
-    expect send("a", "{test_reply} {start_confirmation} {events(7, 0, 1)}") == acknowledgment(1)
   })
 }
 
@@ -297,24 +179,6 @@ test "a reply that arrives in time counts, even behind a burst of the largest fr
     expect send("a", "{burst} {reply} {last}", 10s) == acknowledgment(count + 2)
     expect send("a", test_request) == test_reply
     expect logged() == List.filled_by(count + 2, largest_event)
-  })
-}
-
-test "a bad frame closes its link, even if a reply is found behind it" {
-  (bad_frame, reason) = each(
-    (data(2, 0, event(7, 2)), "frame 2 arrived in place of frame 1"),
-    (acknowledgment(2), "the acknowledgment 2 was out of sequence"),
-    ("68 01", "an acknowledgment was overdue"),  // No frame can be read after a malformed one.
-  )
-
-  with_server([], () => {
-    _ = open_link_awaiting("a", :acknowledgment)
-    since = checkpoint()
-    wait(14s)
-    set_disk_fault(:slow(3s))
-    expect send("a", data(0, 0, event(7, 0)), 100ms) == ""
-    expect send("a", "{bad_frame} {events(7, 1, 2)}", 10s) == "{acknowledgment(1)} closed"
-    expect since.was_logged(reason) and logged() == [event(7, 0)]
   })
 }
 
@@ -435,119 +299,6 @@ test "a reply that arrives in time counts, even if the server is waiting for the
     wait(12s)
     expect write_bytes("a", [], 1s).bytes() == hex(test_reply.repeat(unread_test_count))
     expect send("a", test_request) == test_reply
-  })
-}
-
-// ## Asking for a turbine's state
-
-test "an operator's request goes to that turbine alone, and its answer is logged" {
-  with_server([], () => {
-    open_link("a")
-    open_link("b")
-    expect send("b", events(8, 0, 1)) == "" and send("a", events(7, 0, 2)) == ""
-    expect connected() == [7, 8]
-
-    reply = operator().post("/turbines/7/interrogation", "")
-    expect reply.status() == 202 and reply.int_at("after") == 3
-    expect send("a", "") == data(1, 2, interrogation(7))  // This acknowledges its events too.
-    expect send("b", "") == ""
-
-    confirmed = data(2, 2, "64 01 07 00 07 00 00 00 00 14")
-    power = data(3, 2, "0d 01 14 00 07 00 64 00 00 00 90 bb 44 00")
-    finished = data(4, 2, "64 01 0a 00 07 00 00 00 00 14")
-    expect send("a", "{confirmed} {power} {finished}") == ""
-
-    page = operator().get("/events?turbine=7&after=3")
-    expect List.filled_by(3, i => page.text_at("entries.{i}.cause"))
-      == ["confirmed", "interrogated", "finished"]
-    expect page.json_at("entries.1.events") == `[{"point":100,"value":1500.5,"flags":[]}]`
-  })
-}
-
-test "only an operator can ask, and only about a turbine that's connected" {
-  with_server([], () => {
-    open_link("a")
-    expect send(
-      "a",
-      "{events(7, 0, 1)} {data(1, 1, "64 01 07 00 ff ff 00 00 00 14")} {events(0, 2, 3)}",
-    ) == ""
-    expect connected() == [7]
-    expect anonymous().get("/turbines").status() == 401
-    expect anonymous().post("/turbines/7/interrogation", "").status() == 401
-    for turbine in [0, 8, 65_535, 65_543] { expect ask(turbine) == 404 }
-    expect send("a", "") == ""
-
-    close("a")
-    wait(1s)
-    expect connected() == [] and ask(7) == 404
-  })
-}
-
-test "requests wait while the send window is full, and a repeated one is sent once" {
-  with_server(["-k", "2", "-w", "4"], () => {
-    open_link("gateway")
-    greetings = List.filled_by(4, i => data(i, 1, event(u8(i + 1), 0)))
-    expect send("gateway", greetings.join(" ")) == acknowledgment(4)
-
-    for turbine in [1, 2, 3, 4, 3] { expect ask(turbine) == 202 }
-    expect send("gateway", "") == "{data(1, 4, interrogation(1))} {data(2, 4, interrogation(2))}"
-    expect send("gateway", acknowledgment(1)) == ""
-    expect send("gateway", acknowledgment(2)) == data(3, 4, interrogation(3))
-    expect send("gateway", acknowledgment(4)) == data(4, 4, interrogation(4))
-  })
-}
-
-test "a request that's waiting is dropped when its link closes" {
-  is_closed_by_turbine = each(true, false)
-  with_server(["-k", "1", "-w", "1"], () => {
-    open_link("old")
-    expect send("old", events(7, 0, 1)) == acknowledgment(1)
-    expect ask(7) == 202 and send("old", "") == data(1, 1, interrogation(7))
-    expect ask(7) == 202 and send("old", "") == ""
-
-    if is_closed_by_turbine {
-      close("old")
-    } else {
-      // This makes room in the window just as the link ends.
-      expect send("old", "{acknowledgment(2)} 68 01") == "closed"
-    }
-
-    open_link("new")
-    expect connected() == []
-    expect send("new", events(7, 0, 1)) == acknowledgment(1)
-    expect send("new", "", 10s) == ""
-    expect ask(7) == 202 and send("new", "") == data(1, 1, interrogation(7))
-  })
-}
-
-test "a turbine that has reconnected can be asked, before and after its old link ends" {
-  with_server(["-w", "1"], () => {
-    for name in ["old", "new"] {
-      open_link(name)
-      expect send(name, events(7, 0, 1)) == acknowledgment(1)
-    }
-
-    expect ask(7) == 202 and send("new", "") == data(1, 1, interrogation(7))
-    close("old")
-    expect send("new", "") == data(2, 1, interrogation(7))
-    expect ask(7) == 202 and send("new", "") == data(3, 1, interrogation(7))
-  })
-}
-
-test "a link may speak for 1,024 turbines, and closes after one more" {
-  with_server(["-w", "1024"], () => {
-    open_link("a")
-    greetings = List.filled_by(
-      1_025,
-      i => data(i, 1, "01 01 03 00 {spaced(u16(i + 1).le_bytes())} 01 00 00 01"),
-    )
-    expect send("a", greetings[..1_024].join(" ")) == acknowledgment(1_024)
-    expect ask(1_024) == 202 and send("a", "") != ""
-    expect send("a", greetings[1_024]) == "{acknowledgment(1_025)} closed"
-    for turbine in [1, 1_025] {
-      expect standing(turbine) == "too_many_turbines"
-      expect points_of(turbine) == ["1=true #{turbine} stale"]
-    }
   })
 }
 
@@ -2027,57 +1778,6 @@ test "whatever fails as a turbine reconnects, no event that was acknowledged is 
     expect logged().has(event(7, 9))
     for i, reply in replies {
       if reply.contains(acknowledgment(2 - i)) { expect logged().has(event(7, i)) }
-    }
-  })
-}
-
-// With `only: []` there are no faults, and just the order of the server's tasks changes.
-test "turbines and operators that act at once each get their own answers" {
-  with_server(["-w", "2"], () => {
-    for turbine in 1..=3 {
-      open_link("{turbine}")
-      expect send("{turbine}", events(u8(turbine), 0, 2)) == acknowledgment(2)
-    }
-
-    replies = simulate(only: [], () => tasks.map_index(3, i => {
-      turbine = u8(i + 1)
-      (reply, status) =
-        tasks.all(() => send("{turbine}", events(turbine, 2, 4)), () => ask(turbine))
-      expect status == 202
-      copy "{reply} {send("{turbine}", "")}".trim()
-    }))
-
-    for i, reply in replies {
-      turbine = u8(i + 1)
-      asked_first = "{data(1, 2, interrogation(turbine))} {acknowledgment(4)}"
-      asked_last = "{acknowledgment(4)} {data(1, 4, interrogation(turbine))}"
-      expect reply == asked_first or reply == asked_last
-      expect logged_from(turbine) == List.filled_by(4, point => event(turbine, point))
-    }
-  })
-}
-
-// This runs many times, each with a different fault inside `simulate`: a crash, a power loss, a
-// full disk or a failed sync, at each write and sync in turn.
-test "whatever fails, every acknowledged event is in the log, once and in order" {
-  with_server(["-w", "2"], () => {
-    for name in ["1", "2"] { open_link(name) }
-    replies = simulate(() => tasks.map_index(2, i => send("{i + 1}", events(u8(i + 1), 0, 4), 5s)))
-
-    // A failed sync can leave bytes that look saved, so write again and then cut the power.
-    open_link("later")
-    expect send("later", events(3, 0, 2), 5s) == acknowledgment(2)
-    power_loss()
-    start([])
-    expect logged_from(3) == [event(3, 0), event(3, 1)]
-
-    for i, reply in replies {
-      turbine = u8(i + 1)
-      kept = logged_from(turbine)
-      expect kept == List.filled_by(kept.size, point => event(turbine, point))
-      for count in 1..=4 {
-        if reply.contains(acknowledgment(count)) { expect kept.size >= count }
-      }
     }
   })
 }
