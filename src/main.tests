@@ -7,18 +7,19 @@ import time
 import server/rules
 import server/scenarios {
   Checkpoint, anonymous, checkpoint, close, kill, power_loss, run_command, send_sigterm,
-  set_disk_fault, start, wait, write_bytes, write_bytes_until,
+  set_disk_fault, start, wait, write_bytes_until,
 }
 import server/store
 import ./asdu { Asdu }
 import ./helpers { hex }
+import ./scenes/helpers/inputs { OneOfThree, OneOfTwo, SmallWindow }
 import ./scenes/helpers/operator {
   ask, connected, entry_time, logged, operator, points_at, points_of, standing, turbines_at,
 }
 import ./scenes/helpers/setup { short_timers, token, wait_until, with_server }
 import ./scenes/helpers/turbine {
-  Awaited, connect, expect_at, open_link, open_link_awaiting, open_link_with, read_through, report,
-  send, send_without_reading, unread_test_count,
+  expect_at, open_link, open_link_awaiting, open_link_with, read_through, report, send,
+  send_without_reading, unread_test_count,
 }
 import ./scenes/helpers/wire {
   acknowledgment, acknowledgments, data, event, events, float_at, interrogate_all, interrogation,
@@ -97,131 +98,6 @@ test "a quiet link is tested after t3, and stays open for as long as it answers"
   })
 }
 
-test "a link closes t1 after a start that isn't confirmed" {
-  with_server(["--t1", "12s"], () => {
-    since = checkpoint()
-    connect("a")
-    expect_at(since, 12, "a", "closed")
-    expect since.was_logged("the start's confirmation was overdue")
-  })
-}
-
-test "a link closes t1 after a frame that isn't acknowledged, whatever else it sends" {
-  with_server(["-w", "1"], () => {
-    connect("a")
-    since = checkpoint()
-    expect send("a", start_confirmation) == data(0, 0, interrogate_all)
-    wait(10s)
-    expect send("a", "{acknowledgment(0)} {data(0, 0, event(7, 0))}") == acknowledgment(1)
-    expect_at(since, 15, "a", "closed")
-    expect since.was_logged("an acknowledgment was overdue")
-  })
-}
-
-test "a link closes t1 after a test that isn't answered, while a healthy one carries on" {
-  with_server(["-w", "1"], () => {
-    open_link("healthy")
-    open_link("late")
-    since = checkpoint()
-    expect send("late", test_request) == test_reply
-    expect_at(since, 20, "late", test_request)
-    expect send("healthy", test_reply) == test_request
-
-    expect send("late", events(7, 0, 1)) == acknowledgment(1)  // An event isn't a test reply.
-    expect_at(since, 35, "late", "closed")
-    expect since.was_logged("a test reply was overdue")
-    expect send("healthy", events(8, 0, 1)) == acknowledgment(1)
-  })
-}
-
-test "bytes that never finish a frame don't keep a link open" {
-  with_server(["--t3", "5s"], () => {
-    open_link("a")
-    since = checkpoint()
-    expect send("a", "{test_request} 68 fd") == test_reply
-    expect_at(since, 5, "a", test_request)
-    for _ in 0..14 { expect send("a", "00", 1s) == "" }
-    expect_at(since, 20, "a", "closed")
-  })
-}
-
-test "a reply that arrives in time counts, even if the server is waiting for the disk" {
-  // The reply may be split between two reads.
-  split = each(0, 6)
-  with_server(["-w", "1"], () => {
-    connect("a")
-    expect send("a", start_confirmation) == data(0, 0, interrogate_all)
-    wait(14s)
-    set_disk_fault(:slow(3s))
-    expect send("a", "{data(0, 0, event(7, 0))} {acknowledgment(1)[..split]}") == ""
-    expect send("a", acknowledgment(1)[split..], 10s) == acknowledgment(1)
-    expect send("a", test_request) == test_reply
-  })
-}
-
-test "a reply that arrives in time counts, even behind a burst of the largest frames" {
-  (awaited, count, reply) = each(
-    (Awaited.acknowledgment, 20, acknowledgment(1)),
-    (Awaited.acknowledgment, 200, acknowledgment(1)),
-    (Awaited.acknowledgment, 20, ""),  // The event that follows the burst is the only reply.
-    (Awaited.test_reply, 20, test_reply),
-  )
-
-  with_server(["-w", "{count + 2}"], () => {
-    received = open_link_awaiting("a", awaited)
-    wait(14s)
-    set_disk_fault(:slow(3s))
-    expect send("a", data(0, received, largest_event(0)), 100ms) == ""
-    set_disk_fault(:ok)
-
-    burst = List.filled_by(count, i => data(i + 1, received, largest_event(i + 1))).join(" ")
-    last = data(count + 1, 1, largest_event(count + 1))
-    expect send("a", "{burst} {reply} {last}", 10s) == acknowledgment(count + 2)
-    expect send("a", test_request) == test_reply
-    expect logged() == List.filled_by(count + 2, largest_event)
-  })
-}
-
-// Sends a frame every 50 ms or so, until the link closes.
-fn send_until_closed(name: Str, frame: fn(Int) -> Text) {
-  for i in 0..200 {
-    if send(name, frame(i), 50ms).ends_with("closed") { return }
-  }
-
-  panic("the link stayed open")
-}
-
-test "a turbine that never pauses and never replies loses its link, and no other does" {
-  (awaited, reason) = each(
-    (Awaited.acknowledgment, "an acknowledgment was overdue"),
-    (Awaited.test_reply, "a test reply was overdue"),
-  )
-
-  // On a slow disk, the next event has always arrived when a write ends.
-  sync_ms = each(0, 400)
-  with_server(["-w", "200", "--t1", "3s", "--t2", "1s"], () => {
-    received = open_link_awaiting("late", awaited)
-    since = checkpoint()
-    asked_at = since.at - 100  // `send` returns that long after the last byte arrives.
-    open_link("healthy")
-    if sync_ms > 0 { set_disk_fault(:slow(1ms * sync_ms)) }
-    send_until_closed("late", i => data(i, received, event(7, i)))
-    expect 3000 <= checkpoint().at - asked_at <= 3200 + sync_ms
-    expect since.was_logged(reason)
-    expect send("healthy", test_request) == test_reply
-  })
-}
-
-test "a turbine that never stops testing its link still has to confirm the start" {
-  with_server(["--t1", "3s", "--t2", "1s"], () => {
-    since = checkpoint()
-    connect("a")
-    send_until_closed("a", _ => test_request)
-    expect 3000 <= checkpoint().at - since.at <= 3200
-    expect since.was_logged("the start's confirmation was overdue")
-  })
-}
-
 test "an acknowledgment waits for a slow disk, even past t2, and other links don't" {
   with_server(["-w", "1", "--t2", "1s"], () => {
     open_link("a")
@@ -238,183 +114,6 @@ test "windows and timers that make no sense are refused" {
   scenarios.run(main, autostart: false, settings: ["OPERATOR_TOKENS=ann:{token}"], () => {
     result = run_command("--listen 127.0.0.1:2404 --http 127.0.0.1:8090 {flags}")
     expect result.exit_code == 2 and result.stderr.contains("must")
-  })
-}
-
-// ## Turbines that stall
-
-test "a link closes t1 after its turbine stalls partway through a frame" {
-  with_server(["--t1", "12s", "--t3", "100s"], () => {
-    open_link("a")
-    since = checkpoint()
-    expect send("a", "68 04 43") == ""
-    expect_at(since, 12, "a", "closed")
-  })
-}
-
-test "a turbine hasn't stalled just because each read ends partway through a frame" {
-  with_server(["-w", "1"], () => {
-    open_link("a")
-    expect send("a", "68") == ""
-    for i in 0..4 {
-      wait(14s)
-      expect send("a", "{events(7, i, i + 1).trim_prefix("68")} 68") == acknowledgment(i + 1)
-    }
-  })
-}
-
-test "a turbine hasn't stalled if the rest of a frame arrives during a long wait for the disk" {
-  with_server(["-w", "1", "--t3", "100s"], () => {
-    open_link("a")
-    set_disk_fault(:slow(17s))
-    expect send("a", "68") == ""
-    expect send("a", "{events(7, 0, 1).trim_prefix("68")} 68") == ""
-    set_disk_fault(:ok)
-    expect send("a", events(7, 1, 2).trim_prefix("68"), 1m) == [1, 2].map(acknowledgment).join(" ")
-  })
-}
-
-test "a link closes t1 after its turbine stops reading, while a healthy one carries on" {
-  with_server(["-w", "1", "--t1", "12s", "--t3", "100s"], () => {
-    open_link("deaf")
-    open_link("healthy")
-    expect send("deaf", events(7, 0, 1)) == acknowledgment(1)
-    since = checkpoint()
-    send_without_reading("deaf", test_request.repeat(unread_test_count))
-
-    wait(11.5s)
-    expect send("healthy", events(8, 0, 1)) == acknowledgment(1) and connected() == [7, 8]
-    wait(1s)
-    expect connected() == [8] and since.was_logged("its peer didn't read anything for too long")
-    expect send("deaf", "").ends_with("closed")
-    expect send("healthy", events(8, 1, 2)) == acknowledgment(2)
-  })
-}
-
-test "a reply that arrives in time counts, even if the server is waiting for the turbine to read" {
-  with_server([], () => {
-    _ = open_link_awaiting("a", :acknowledgment)
-    wait(5s)
-    send_without_reading("a", test_request.repeat(unread_test_count) + acknowledgment(1))
-    wait(12s)
-    expect write_bytes("a", [], 1s).bytes() == hex(test_reply.repeat(unread_test_count))
-    expect send("a", test_request) == test_reply
-  })
-}
-
-// ## Backlogs
-
-// Opens a link whose turbine sends this many events at once, on a disk that's this slow. Returns
-// the moment just before it sends them. It hasn't acknowledged the server's first data frame.
-fn send_backlog(name: Str, count: Size, write_time: Duration) -> Checkpoint {
-  _ = open_link_awaiting(name, :acknowledgment)
-  set_disk_fault(:slow(write_time))
-  since = checkpoint()
-  send_without_reading(name, List.filled_by(count, i => data(i, 0, event(7, i % 256))).join(" "))
-  since
-}
-
-test "a link whose reply is overdue closes, even with a backlog left to log" {
-  with_server(["-w", "1"], () => {
-    since = send_backlog("a", 12, 2s)
-    expect read_through("a", "closed") == "{acknowledgments(8)} closed"
-    expect since.was_logged("an acknowledgment was overdue")
-  })
-}
-
-test "a shutdown during a backlog acknowledges all that has been logged" {
-  with_server(["-w", "1"], () => {
-    since = send_backlog("a", 12, 1s)
-    wait(1.5s)
-    send_sigterm()
-    expect read_through("a", "closed") == "{acknowledgments(2)} closed"
-    expect since.exit_codes() == [0]
-
-    set_disk_fault(:ok)
-    start([])
-    expect logged() == [event(7, 0), event(7, 1)]
-  })
-}
-
-test "an operator's request doesn't wait for the rest of a backlog" {
-  with_server(["-w", "1"], () => {
-    _ = send_backlog("a", 12, 1s)
-    wait(1.5s)
-    expect ask(7) == 202
-    expect read_through("a", interrogation(7))
-      == "{acknowledgments(2)} {data(1, 2, interrogation(7))}"
-  })
-}
-
-test "a reply behind a backlog counts, and doesn't excuse the next one" {
-  is_next_answered = each(true, false)
-  with_server(["-w", "1", "--t1", "3s", "--t2", "1s"], () => {
-    _ = send_backlog("a", 20, 500ms)
-    send_without_reading("a", acknowledgment(1))
-    wait(4.2s)
-    expect ask(7) == 202
-    before = "{acknowledgments(9)} {data(1, 9, interrogation(7))}"
-    expect read_through("a", interrogation(7)) == before
-
-    if is_next_answered { send_without_reading("a", acknowledgment(2)) }
-    end = if is_next_answered { 20 } else { 15 }
-    after = acknowledgments(end).trim_prefix("{acknowledgments(9)} ")
-    expect read_through("a", acknowledgment(20))
-      == if is_next_answered { after } else { "{after} closed" }
-  })
-}
-
-test "a backlog of many points takes several writes, even if it fits in the window" {
-  with_server(["-w", "101"], () => {
-    _ = open_link_awaiting("a", :acknowledgment)
-    wait(14s)
-    set_disk_fault(:slow(2s))
-    expect send("a", data(0, 0, event(7, 0)), 100ms) == ""
-
-    // The server reads all of these at once, to find the reply behind them.
-    most_points = "01 ff 03 00 07 00 00 00 00 {"01".repeat(127)}"
-    burst = List.filled_by(100, i => data(i + 1, 0, most_points)).join(" ")
-    expect send("a", "{burst} {acknowledgment(1)}", 10s) == acknowledgment(101)
-
-    page = operator().get("/events?after=1")
-    times = List.filled_by(100, i => page.text_at("entries.{i}.logged_at"))
-    expect [0, 40, 80].map(i => times.count(at => at == times[i])) == [40, 40, 20]  // 5,080 events
-  })
-}
-
-type Interruption = deadline | shutdown | request
-type SmallWindow = Int where 1 <= it <= 8
-type WriteMs = Int where 200 <= it <= 1_400
-type PauseMs = Int where 100 <= it <= 2_000
-
-test "however long a backlog is, nothing else waits for more than the write that's under way" (
-  interruption: Interruption,
-  window: SmallWindow,
-  write_ms: WriteMs,
-  pause_ms: PauseMs,
-) {
-  with_server(["-w", "{window}", "--t1", "5s", "--t2", "1s"], () => {
-    since = send_backlog("a", window * (5_000 / write_ms + 4), 1ms * write_ms)
-    wait(1ms * (write_ms + pause_ms))  // The first write makes the turbine known.
-    if interruption is :request { expect ask(7) == 202 }
-    at_ms = if interruption is :deadline { 5_000 } else { checkpoint().at - since.at }
-    if interruption is :shutdown { send_sigterm() }
-
-    sent = read_through("a", interrogation(7))
-    writes = sent.count("68 04 01 00")
-    expect 1 <= writes <= at_ms / write_ms + 1
-    ending = if interruption is :request {
-      data(1, writes * window, interrogation(7))
-    } else {
-      "closed"
-    }
-
-    expect sent == "{acknowledgments(writes, window)} {ending}"
-    if interruption is :request { return }
-
-    set_disk_fault(:ok)
-    if interruption is :shutdown { start([]) }
-    expect logged().size == writes * window
   })
 }
 
@@ -1056,7 +755,6 @@ test "the farm comes in pages of 100 unless it's asked, and a bad value is refus
   })
 }
 
-type OneOfTwo = Int where 0 <= it <= 1
 type Mark = plain | as_test | negative | cut_short
 
 type Step =
@@ -1444,8 +1142,6 @@ test "an old link's test doesn't wait for its backlog, and a reply behind that c
     expect read_through("old", acknowledgment(40)).ends_with("closed") != is_answered
   })
 }
-
-type OneOfThree = Int where 0 <= it <= 2
 
 // A link opens at its first move. `turbine` is an address, so 0 is no turbine.
 type Move =
