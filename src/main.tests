@@ -1,6 +1,5 @@
 // These tests run the real main on a simulated network, disk and clock. They write and read frames
 // by hand, so that they share nothing with the server's own code for that.
-import net
 import sim
 import tasks
 import time
@@ -12,19 +11,19 @@ import server/scenarios {
 import server/store
 import ./asdu { Asdu }
 import ./helpers { hex }
-import ./scenes/helpers/inputs { OneOfThree, OneOfTwo, SmallWindow }
+import ./scenes/helpers/inputs { OneOfThree, OneOfTwo }
 import ./scenes/helpers/operator {
   ask, connected, entry_time, logged, operator, points_at, points_of, standing, turbines_at,
 }
 import ./scenes/helpers/setup { short_timers, token, wait_until, with_server }
+import ./scenes/helpers/timed_turbine { TimedTurbine }
 import ./scenes/helpers/turbine {
   expect_at, open_link, open_link_awaiting, open_link_with, read_through, report, send,
   send_without_reading, unread_test_count,
 }
 import ./scenes/helpers/wire {
-  acknowledgment, acknowledgments, data, event, events, float_at, interrogate_all, interrogation,
-  largest_event, reading, restart, spaced, start_confirmation, start_request, test_reply,
-  test_request,
+  acknowledgment, acknowledgments, data, event, events, float_at, interrogation, reading, restart,
+  spaced, start_request, test_reply, test_request,
 }
 
 with scenarios
@@ -76,383 +75,11 @@ test "a shutdown doesn't wait for a turbine that never pauses" {
 
 // ## Timers
 
-test "events are acknowledged t2 after the first one that's waiting" {
-  with_server(["--t2", "4s"], () => {
-    open_link("a")
-    since = checkpoint()
-    expect send("a", events(7, 0, 1), 3s) == ""
-    expect send("a", events(7, 1, 2)) == ""
-    expect_at(since, 4, "a", acknowledgment(2))
-  })
-}
-
-test "a quiet link is tested after t3, and stays open for as long as it answers" {
-  with_server(["--t3", "100s"], () => {
-    open_link("a")
-    for _ in 0..3 {
-      since = checkpoint()
-      expect send("a", test_reply) == ""
-      expect_at(since, 100, "a", test_request)
-      expect send("a", "", 14s) == ""
-    }
-  })
-}
-
-test "an acknowledgment waits for a slow disk, even past t2, and other links don't" {
-  with_server(["-w", "1", "--t2", "1s"], () => {
-    open_link("a")
-    open_link("other")
-    set_disk_fault(:slow(5s))
-    expect send("a", events(7, 0, 1), 4s) == ""
-    expect send("other", test_request) == test_reply
-    expect send("a", "", 10s) == acknowledgment(1)
-  })
-}
-
 test "windows and timers that make no sense are refused" {
   flags = each("-k 0", "-w 32768", "--t3 0s", "--t1 49h", "--t1 10s --t2 10s")
   scenarios.run(main, autostart: false, settings: ["OPERATOR_TOKENS=ann:{token}"], () => {
     result = run_command("--listen 127.0.0.1:2404 --http 127.0.0.1:8090 {flags}")
     expect result.exit_code == 2 and result.stderr.contains("must")
-  })
-}
-
-// ## Timers while the server is held up
-
-// A turbine that notes when each frame comes. It has a socket of its own, since a scene's steps
-// only report a reply 100 ms later. Its times count from when its link was ready.
-type TimedTurbine {
-  socket: net.Conn,
-  began: MonotonicTime,
-  input: List<u8> = [],
-  heard: List<(Duration, Text)> = [],
-  events_sent: Size = 0,
-}
-
-// Starts data transfer, and acknowledges the server's first data frame.
-fn TimedTurbine.new() -> TimedTurbine {
-  :ok(socket) = Net.connect("127.0.0.1", 2404) else panic("it couldn't connect")
-  var turbine = TimedTurbine { socket, began: Clock.monotonic() }
-  turbine.send(start_confirmation)
-  turbine.listen_until(500ms)
-  expect turbine.heard.map(((_, frame)) => frame) == [start_request, data(0, 0, interrogate_all)]
-
-  turbine.send(acknowledgment(1))
-  turbine.listen_until(1s)
-  turbine.heard.clear()
-  turbine.began = Clock.monotonic()
-  turbine
-}
-
-fn TimedTurbine.now(self) -> Duration { Clock.monotonic() - @began }
-
-fn TimedTurbine.send(self, text: Str) { expect Net.write(@socket, hex(text)) is :sent }
-
-fn TimedTurbine.send_events(edit self, count: Size) {
-  @send(events(7, @events_sent, @events_sent + count))
-  @events_sent += count
-}
-
-// Sends events whose first write takes this long. Later writes take no time.
-fn TimedTurbine.send_to_slow_write(edit self, count: Size, write_time: Duration) {
-  set_disk_fault(:slow(write_time))
-  @send_events(count)
-  @listen_until(@now() + 5ms)
-  set_disk_fault(:ok)
-}
-
-fn TimedTurbine.listen_until(edit self, end: Duration) {
-  while @now() < end {
-    result = tasks.limit_waits(end - @now(), () => Net.read(@socket, edit @input, 4096))
-    expect result is :ok(_) | :timed_out
-    while @input.get(1) is some(length) and @input.size >= 2 + length {
-      @heard.push((@now(), spaced(@input[..2 + length])))
-      @input.remove_range(0, 2 + length)
-    }
-  }
-}
-
-// How late the simulation's own steps can make a frame.
-const jitter = 5ms
-
-// Expects just these frames, each between its two times.
-fn TimedTurbine.expect_heard(self, expected: [(Text, Duration, Duration)]) {
-  expect @heard.map(((_, frame)) => frame) == expected.map(((frame, _, _)) => frame)
-  for i, (_, earliest, latest) in expected { expect earliest <= @heard[i].0 <= latest + jitter }
-}
-
-test "events that arrive together wait t2 from then, though a slow write comes between them" {
-  with_server([], () => {
-    var turbine = TimedTurbine()
-    turbine.send_to_slow_write(9, 6s)
-    turbine.listen_until(30s)
-    turbine.expect_heard([
-      (acknowledgment(8), 6s, 6s),
-      (acknowledgment(9), 10s, 10s),
-      (test_request, 20s, 20s),
-    ])
-  })
-}
-
-test "an event that arrives during a slow write is acknowledged within t2 of arriving" {
-  with_server([], () => {
-    var turbine = TimedTurbine()
-    turbine.send_to_slow_write(8, 6s)
-    turbine.listen_until(100ms)
-    turbine.send_events(1)
-    turbine.listen_until(19s)
-    turbine.expect_heard([(acknowledgment(8), 6s, 6s), (acknowledgment(9), 6s, 10.1s)])
-    expect logged() == List.filled_by(9, i => event(7, i))
-  })
-}
-
-test "an acknowledgment is early by no more than the write took" {
-  with_server(["--t2", "14s"], () => {
-    var turbine = TimedTurbine()
-    turbine.send_to_slow_write(8, 2s)
-    turbine.listen_until(100ms)
-    turbine.send_events(1)
-    turbine.listen_until(19s)
-    turbine.expect_heard([(acknowledgment(8), 2s, 2s), (acknowledgment(9), 12.1s, 14.1s)])
-  })
-}
-
-test "an event whose t2 runs out during a write is acknowledged as soon as it's logged" {
-  with_server([], () => {
-    var turbine = TimedTurbine()
-    turbine.send_to_slow_write(1, 12s)
-    turbine.listen_until(1s)
-    turbine.send_events(1)
-    turbine.listen_until(30s)
-    turbine.expect_heard([(acknowledgment(1), 12s, 12s), (acknowledgment(2), 12s, 12.01s)])
-  })
-}
-
-test "events that arrive during a slow write are in time, however many reads they take" {
-  with_server(["-w", "250"], () => {
-    var turbine = TimedTurbine()
-    turbine.send_to_slow_write(1, 12s)
-    turbine.listen_until(1s)
-    turbine.send(List.filled_by(240, i => data(i + 1, 1, largest_event(i))).join(" "))
-    turbine.listen_until(30s)
-    (at, frame) = turbine.heard.last() else panic("nothing was acknowledged")
-    expect frame == acknowledgment(241) and 12s <= at <= 12.2s
-  })
-}
-
-test "an event that arrives after a slow write waits for all of t2" {
-  early_size = each(0, 3)  // This much of its text arrives during the write.
-  with_server([], () => {
-    var turbine = TimedTurbine()
-    turbine.send_to_slow_write(8, 6s)
-    turbine.send(events(7, 8, 9)[..early_size])
-    turbine.listen_until(8s)
-    turbine.send(events(7, 8, 9)[early_size..])
-    turbine.listen_until(27s)
-    turbine.expect_heard([(acknowledgment(8), 6s, 6s), (acknowledgment(9), 18s, 18s)])
-  })
-}
-
-test "an event that arrives during a quick write still waits about t2" {
-  with_server([], () => {
-    var turbine = TimedTurbine()
-    turbine.send_to_slow_write(8, 20ms)
-    turbine.listen_until(10ms)
-    turbine.send_events(1)
-    turbine.listen_until(19s)
-    turbine.expect_heard([(acknowledgment(8), 20ms, 20ms), (acknowledgment(9), 9.99s, 10.01s)])
-  })
-}
-
-test "an event that arrives during a slow write starts t2 early, but not t3" {
-  with_server([], () => {
-    var turbine = TimedTurbine()
-    turbine.send_to_slow_write(8, 6s)
-    turbine.listen_until(5s)
-    turbine.send_events(1)
-    turbine.listen_until(30s)
-    turbine.expect_heard([
-      (acknowledgment(8), 6s, 6s),
-      (acknowledgment(9), 9s, 15s),
-      (test_request, 25s, 26s),
-    ])
-  })
-}
-
-// Leaves the server waiting for this turbine to read, until it next listens.
-fn TimedTurbine.block_server(self) { @send(test_request.repeat(unread_test_count)) }
-
-fn TimedTurbine.forget_test_replies(edit self) {
-  @heard.retain(((_, frame)) => frame != test_reply)
-}
-
-test "an event that arrives while the server waits for its turbine to read is acknowledged in time" {
-  (stall, earliest, latest) = each((6s, 6s, 11s), (12s, 12s, 12.01s))
-  with_server([], () => {
-    var turbine = TimedTurbine()
-    turbine.block_server()
-    wait(1s - turbine.now())
-    turbine.send_events(1)
-    wait(stall - turbine.now())
-    turbine.listen_until(25s)
-    turbine.forget_test_replies()
-    turbine.expect_heard([(acknowledgment(1), earliest, latest)])
-  })
-}
-
-test "an acknowledgment that comes due while its turbine isn't reading waits for no later write" {
-  early_size = each(0, 3)  // Part of a frame makes the server's library hold replies back.
-  with_server([], () => {
-    var turbine = TimedTurbine()
-    turbine.send_events(1)
-    turbine.send(test_request.repeat(10_800))  // The connection just holds the replies to these.
-    wait(1s)
-    turbine.send(test_request.repeat(300) + events(7, 1, 2)[..early_size])
-    wait(2s)
-    set_disk_fault(:slow(6s))
-    turbine.send(events(7, 1, 2)[early_size..])
-    wait(12s - turbine.now())
-    turbine.listen_until(25s)
-    turbine.forget_test_replies()
-    turbine.expect_heard([(acknowledgment(1), 12s, 12s), (acknowledgment(2), 18s, 18.01s)])
-  })
-}
-
-test "a frame that's unread when a slow write ends puts off the test, and part of one doesn't" {
-  (text, earliest, latest) = each((acknowledgment(1), 44s, 45s), ("68", 25s, 25s), ("", 25s, 25s))
-  with_server([], () => {
-    var turbine = TimedTurbine()
-    turbine.send_to_slow_write(1, 25s)
-    turbine.listen_until(24s)
-    turbine.send(text)
-    turbine.listen_until(latest + 1s)
-    turbine.expect_heard([(acknowledgment(1), 25s, 25s), (test_request, earliest, latest + jitter)])
-  })
-}
-
-test "a link that has been quiet for t3 is tested, even partway through a backlog" {
-  with_server(["-w", "1", "--t3", "5s"], () => {
-    var turbine = TimedTurbine()
-    turbine.send_to_slow_write(2, 6s)
-    turbine.listen_until(7s)
-    expect turbine.heard.map(((_, frame)) => frame)
-      == [acknowledgment(1), test_request, acknowledgment(2)]
-  })
-}
-
-// These keep a run's writes within its first minute. After that the store makes syncs of its own,
-// and the log wouldn't say how long a write took.
-type Millis = Int where 0 <= it <= 500
-type BurstSize = Int where 1 <= it <= 20  // One read takes 16 of the largest frames.
-
-// If it's split, its first byte is sent before the pause.
-type Burst { pause_ms: Millis, size: BurstSize, is_split: Bool }
-type Bursts = List<Burst> where it.size <= 5
-
-// Sends the bursts, and reads nothing before `stall`. Returns when each event arrived.
-fn TimedTurbine.play(edit self, bursts: Bursts, stall: Duration) -> List<Duration> {
-  if stall > 0s { @block_server() }
-  var arrivals = List<Duration>()
-  for burst in bursts {
-    first = arrivals.size
-    text = List.filled_by(burst.size, i => data(first + i, 1, largest_event(first + i))).join(" ")
-    split = if burst.is_split { 3 } else { 0 }
-    @send(text[..split])
-    end = @now() + 1ms * burst.pause_ms
-    wait(max(min(end, stall) - @now(), 0s))
-    @listen_until(end)
-    @send(text[split..])
-    arrivals.grow_by(burst.size, @now())
-  }
-
-  wait(max(stall - @now(), 0s))
-  arrivals
-}
-
-// When each entry's write began, by the log.
-fn TimedTurbine.write_starts(self) -> List<Duration> {
-  began_on = Clock.now() - @now()
-  page = operator().get("/events?limit=1000")
-  List.filled_by(
-    page.int_at("entries.size"),
-    i => (time.parse(page.text_at("entries.{i}.logged_at")) else panic("no time")) - began_on,
-  )
-}
-
-// Each read, send and write takes the simulation 2 ms, so the server needs this long between waits.
-const round_time = 10ms
-
-// The waits that held the server up, in order, each from its start to its end.
-type HoldUps { waits: List<(Duration, Duration)> }
-
-// This time, or else the end of the wait that's under way then.
-fn HoldUps.free_at(self, at: Duration) -> Duration {
-  (_, end) =
-    @waits.last_where(((start, end)) => start <= at + round_time and at < end) else return at
-  end
-}
-
-// How long the server had been held up without a break by this time.
-fn HoldUps.length_at(self, at: Duration) -> Duration {
-  var since = at
-  for (start, end) in reverse @waits {
-    if start < since and since <= end + round_time { since = start }
-  }
-
-  at - since
-}
-
-test "each event is acknowledged by t2 or once the server is free, and early only after a hold-up" (
-  window: SmallWindow,
-  write_ms: Millis,
-  stall_ms: Millis?,
-  bursts: Bursts,
-) {
-  (t2, write_time, stall) = (300ms, 1ms * write_ms, 1ms * (stall_ms else 0))
-  with_server(["-w", "{window}", "--t2", "{t2}", "--t3", "1h"], () => {
-    var turbine = TimedTurbine()
-    set_disk_fault(:slow(write_time), optional: true)
-    arrivals = turbine.play(bursts, stall)
-    turbine.listen_until(turbine.now() + write_time * arrivals.size + t2 + 1s)
-    turbine.forget_test_replies()
-
-    starts = turbine.write_starts()
-    hold_ups = HoldUps { waits: [(0s, stall)] + starts.map(start => (start, start + write_time)) }
-    var acknowledged = 0
-    for (at, frame) in turbine.heard {
-      oldest = acknowledged
-      acknowledged = Int(hex(frame).le16(4) else panic("too short")) / 2
-      expect frame == acknowledgment(acknowledged) and acknowledged > oldest
-      expect at >= starts[acknowledged - 1] + write_time - round_time
-
-      due = arrivals[oldest] + t2
-      expect at <= max(hold_ups.free_at(due), starts[oldest] + write_time) + round_time
-      if acknowledged - oldest < window {
-        expect at >= due - hold_ups.length_at(starts[oldest]) - round_time
-      }
-    }
-
-    expect acknowledged == arrivals.size
-  })
-}
-
-test "however the server is held up, a link is only tested t3 after its last frame arrived" (
-  window: SmallWindow,
-  write_ms: Millis,
-  stall_ms: Millis?,
-  bursts: Bursts,
-) {
-  // t3 is longer than any pause, so the link is only quiet for that long after its last burst.
-  (t3, write_time) = (600ms, 1ms * write_ms)
-  with_server(["-w", "{window}", "--t1", "1h", "--t3", "{t3}"], () => {
-    var turbine = TimedTurbine()
-    set_disk_fault(:slow(write_time), optional: true)
-    turbine.send(acknowledgment(1))
-    arrivals = turbine.play(bursts, 1ms * (stall_ms else 0))
-    turbine.listen_until(turbine.now() + (write_time + round_time) * arrivals.size + 2 * t3)
-
-    tests = turbine.heard.filter(((_, frame)) => frame == test_request)
-    expect tests.size == 1 and tests[0].0 >= (arrivals.last() else 0s) + t3 - jitter
   })
 }
 
