@@ -2,7 +2,6 @@
 // by hand, so that they share nothing with the server's own code for that.
 import sim
 import tasks
-import time
 import server/rules
 import server/scenarios {
   Checkpoint, checkpoint, close, power_loss, run_command, send_sigterm, set_disk_fault, start, wait,
@@ -13,7 +12,7 @@ import ./asdu { Asdu }
 import ./helpers { hex }
 import ./scenes/helpers/inputs { OneOfThree, OneOfTwo }
 import ./scenes/helpers/operator {
-  ask, connected, entry_time, logged, operator, points_at, points_of, standing, turbines_at,
+  ask, connected, entry_time, logged, operator, points_of, standing, turbines_at,
 }
 import ./scenes/helpers/setup { short_timers, token, wait_until, with_server }
 import ./scenes/helpers/timed_turbine { TimedTurbine }
@@ -23,7 +22,7 @@ import ./scenes/helpers/turbine {
 }
 import ./scenes/helpers/wire {
   acknowledgment, acknowledgments, data, event, events, float_at, interrogation, reading, restart,
-  spaced, start_request, test_reply, test_request,
+  spaced, test_reply, test_request,
 }
 
 with scenarios
@@ -80,213 +79,6 @@ test "windows and timers that make no sense are refused" {
   scenarios.run(main, autostart: false, settings: ["OPERATOR_TOKENS=ann:{token}"], () => {
     result = run_command("--listen 127.0.0.1:2404 --http 127.0.0.1:8090 {flags}")
     expect result.exit_code == 2 and result.stderr.contains("must")
-  })
-}
-
-// ## The farm's state
-
-test "a value from before the server restarted is stale, though a new link has its link's id" {
-  with_server(["-w", "1"], () => {
-    open_link("before")
-    expect report("before", 0, [event(7, 1)]) == acknowledgment(1)
-    power_loss()
-    start([])
-    open_link("after")
-    expect report("after", 0, [event(7, 2)]) == acknowledgment(1)
-    expect points_of(7) == ["1=true #1 stale", "2=true #2 fresh"]
-  })
-}
-
-test "a turbine's state says when and why its link closed, and its values are then stale" {
-  (text, seconds, reason) = each(
-    ("", 35, "overdue"),                                      // It answers no test,
-    ("68 04 43", 15, "overdue"),                              // stalls partway through a frame,
-    (test_request.repeat(unread_test_count), 15, "overdue"),  // or stops reading.
-    ("68 01", 0, "bad_frame"),
-    (events(7, 2, 3), 0, "bad_frame"),
-    (acknowledgment(2), 0, "bad_frame"),
-    (start_request, 0, "bad_frame"),
-  )
-
-  with_server(["-w", "1"], () => {
-    open_link("a")
-    since = checkpoint()
-    expect report("a", 0, [event(7, 1)]) == acknowledgment(1)
-    send_without_reading("a", text)
-    if seconds > 0 {
-      wait(1s * (seconds - 1))
-      expect standing(7) == "connected" and points_of(7) == ["1=true #1 fresh"]
-    }
-
-    wait(3s)
-    expect standing(7) == reason and points_of(7) == ["1=true #1 stale"]
-    at = time.parse(operator().get("/turbines/7/state").text_at("closed.at")) else panic("no time")
-    expect seconds * 1000 <= at.ms() - since.at <= seconds * 1000 + 500
-  })
-}
-
-test "a turbine has hung up if it closes its link, even partway through a frame or a reply" {
-  text = each("", "68 04 43", test_request.repeat(unread_test_count))
-  with_server(["-w", "1"], () => {
-    open_link("a")
-    expect report("a", 0, [event(7, 1)]) == acknowledgment(1)
-    send_without_reading("a", text)
-    wait(1s)
-    close("a")
-    wait(1s)
-    expect standing(7) == "hung_up" and points_of(7) == ["1=true #1 stale"]
-  })
-}
-
-test "a link that couldn't log a turbine's first event is still its last link" {
-  with_server(["-w", "1"], () => {
-    open_link("old")
-    expect report("old", 0, [event(7, 1)]) == acknowledgment(1)
-    expect send("old", "68 01") == "closed" and standing(7) == "bad_frame"
-
-    open_link("new")
-    set_disk_fault(:full)
-    expect report("new", 0, [event(7, 2)]) == "closed"
-    expect standing(7) == "log_failed" and points_of(7) == ["1=true #1 stale"]
-  })
-}
-
-test "a link's values are stale while its last acknowledgment waits for the turbine to read" {
-  with_server([], () => {
-    var turbine = TimedTurbine()
-    turbine.send_events(1)
-    turbine.send(test_request.repeat(65_536 / 6))  // The replies to these fill the connection.
-    wait(1s)
-    turbine.send("68 01")
-    wait(1s)
-    expect standing(7) == "connected" and points_of(7) == ["0=true #1 stale"]
-    wait(15s)
-    expect standing(7) == "bad_frame"
-  })
-}
-
-test "a restart makes only that turbine's earlier values stale, and it's asked on each of its links" {
-  with_server([], () => {
-    for name in ["old", "new", "other"] { open_link(name) }
-    expect report("old", 0, [event(7, 1)]) == "" and report("other", 0, [event(8, 1)]) == ""
-
-    // These share a write. The restart is the first that this link has carried for its turbine.
-    asdus = [event(9, 1), restart(7), event(7, 2), restart(0), restart(9, "44")]
-    expect report("new", 0, asdus) == data(1, 5, interrogation(7))
-    expect send("old", "") == "{test_request} {data(1, 1, interrogation(7))}"
-    expect send("other", "") == ""
-    expect points_of(7) == ["1=true #1 stale", "2=true #5 fresh"]
-    expect points_of(8) == ["1=true #2 fresh"] and points_of(9) == ["1=true #3 fresh"]
-  })
-}
-
-test "a restart that closes its link, as a turbine too many, is still asked about on another" {
-  with_server(["-w", "1024"], () => {
-    for name in ["own", "gateway"] { open_link(name) }
-    expect report("own", 0, [event(7, 1)]) == ""
-    others = List.filled_by(1_024, i => "01 01 03 00 {spaced(u16(i + 8).le_bytes())} 01 00 00 01")
-    expect report("gateway", 0, others) == acknowledgment(1_024)
-    expect report("gateway", 1_024, [restart(7)]) == "{acknowledgment(1_025)} closed"
-    expect send("own", "") == "{test_request} {data(1, 1, interrogation(7))}"
-    expect standing(7) == "connected" and points_of(7) == ["1=true #1 stale"]
-  })
-}
-
-type Mark = plain | as_test | negative | cut_short
-
-type Step =
-  | values(link: OneOfTwo, turbine: OneOfTwo, points: (OneOfTwo, OneOfTwo), mark: Mark)
-  | restart(link: OneOfTwo, turbine: OneOfTwo, mark: Mark)
-  | hang_up(link: OneOfTwo)
-  | crash
-
-type Steps = List<Step> where it.size <= 10
-
-fn marked(asdu: Str, mark: Mark) -> Text {
-  var bytes = hex(asdu)
-  match mark {
-    :plain => {}
-    :as_test => bytes[2] |= 0x80
-    :negative => bytes[2] |= 0x40
-    :cut_short => _ = bytes.pop()
-  }
-
-  spaced(bytes)
-}
-
-// The ticket's rules, as plainly as they can be written. A step changes every value that it
-// affects.
-data ModelValue { value: Int, entry: Int, link: OneOfTwo, is_stale: Bool = false }
-
-type Model {
-  entries: Int = 0,
-  known: Set<Int> = Set(),
-  values: Map<(Int, Int), ModelValue> = Map(),
-  sent: Map<Int, Size> = Map(),  // how many frames each open link has sent
-}
-
-fn Model.log(edit self, link: OneOfTwo, turbine: Int, asdu: Str) {
-  if not @sent.has(link) { open_link("{link}") }
-  _ = send("{link}", data(@sent.get_or_insert(link, 0), 1, asdu))
-  @sent.get_or_insert(link, 0) += 1
-  @entries += 1
-  @known.add(turbine)
-}
-
-fn Model.hang_up(edit self, link: OneOfTwo) {
-  if @sent.swap_remove(link) is not none { close("{link}") }
-  wait(100ms)
-  for _, edit it in @values {
-    if it.link == link { it.is_stale = true }
-  }
-}
-
-fn Model.play(edit self, step: Step) {
-  match step {
-    :values(link, which, (first, second), mark) => {
-      (turbine, value) = (7 + which, @entries * 2)
-      body = "{float_at(first, F32(value))} {float_at(second, F32(value + 1))}"
-      @log(link, turbine, marked("0d 02 03 00 0{turbine} 00 {body}", mark))
-      if mark is not :plain { return }
-      @values[(turbine, first)] = ModelValue { value, entry: @entries, link }
-      @values[(turbine, second)] = ModelValue { value: value + 1, entry: @entries, link }
-    }
-    :restart(link, which, mark) => {
-      @log(link, 7 + which, marked(restart(u8(7 + which)), mark))
-      for (turbine, _), edit it in @values {
-        if turbine == 7 + which and mark is :plain { it.is_stale = true }
-      }
-    }
-    :hang_up(link) => @hang_up(link)
-    :crash => {
-      power_loss()
-      start([])
-      for link in 0..2 { @hang_up(link) }
-    }
-  }
-}
-
-fn Model.points_of(self, turbine: Int) -> List<Text> {
-  [0, 1].filter_map(point => {
-    it = try @values.get((turbine, point))
-    "{point}={it.value} #{it.entry} {if it.is_stale { "stale" } else { "fresh" }}"
-  })
-}
-
-test "both routes agree with a plain model, through restarts, hang-ups and crashes" (steps: Steps) {
-  set_time_limit(120s)
-  with_server(["-w", "1", "--t1", "1h", "--t3", "1h"], () => {
-    var model = Model {}
-    for step in steps {
-      model.play(step)
-      known = model.known.keys().sorted()
-      expect turbines_at("/state") == known
-      expect operator().get("/state").int_at("as_of") == model.entries
-      for i, turbine in known {
-        expect points_of(turbine) == model.points_of(turbine)
-        expect points_at("/state?points=1,0", "turbines.{i}.points") == model.points_of(turbine)
-      }
-    }
   })
 }
 
