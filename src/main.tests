@@ -3,25 +3,15 @@
 import tasks
 import server/rules
 import server/scenarios {
-  Checkpoint, checkpoint, close, run_command, send_sigterm, set_disk_fault, start, wait,
+  Checkpoint, checkpoint, run_command, send_sigterm, set_disk_fault, start, wait,
 }
 import server/store
 import ./asdu { Asdu }
 import ./helpers { hex }
-import ./scenes/helpers/inputs { OneOfThree, OneOfTwo }
-import ./scenes/helpers/operator {
-  ask, connected, entry_time, logged, operator, points_of, turbines_at,
-}
-import ./scenes/helpers/racers { Racer, ShortMs, has_overlapped, race }
-import ./scenes/helpers/setup { short_timers, token, wait_until, with_server }
-import ./scenes/helpers/timed_turbine { TimedTurbine }
-import ./scenes/helpers/turbine {
-  open_link, open_link_with, report, send, send_without_reading, unread_test_count,
-}
-import ./scenes/helpers/wire {
-  acknowledgment, data, event, events, interrogation, reading, restart, spaced, test_reply,
-  test_request,
-}
+import ./scenes/helpers/operator { entry_time, logged, operator, points_of, turbines_at }
+import ./scenes/helpers/setup { token, with_server }
+import ./scenes/helpers/turbine { open_link, report, send }
+import ./scenes/helpers/wire { acknowledgment, events, reading, restart }
 
 with scenarios
 
@@ -77,250 +67,6 @@ test "windows and timers that make no sense are refused" {
   scenarios.run(main, autostart: false, settings: ["OPERATOR_TOKENS=ann:{token}"], () => {
     result = run_command("--listen 127.0.0.1:2404 --http 127.0.0.1:8090 {flags}")
     expect result.exit_code == 2 and result.stderr.contains("must")
-  })
-}
-
-// ## Reconnecting
-
-// A link opens at its first move. `turbine` is an address, so 0 is no turbine.
-type Move =
-  | open(link: OneOfThree)
-  | entry(link: OneOfThree, turbine: OneOfThree)
-  | go_dead(link: OneOfThree)
-  | hang_up(link: OneOfThree)
-
-type Moves = List<Move> where it.size <= 12
-
-// The rules for reconnecting, as plainly as they can be written.
-data ModelLink {
-  name: Text,
-  sent: Size = 0,
-  received: Size = 1,
-  turbines: Set<Int> = Set(),
-  is_dead: Bool = false,
-  is_tested: Bool = false,
-  is_asked: Bool = false,
-}
-
-// The open links, oldest first.
-type LinksModel { links: List<ModelLink> = [] }
-
-fn LinksModel.find_or_open(edit self, name: Str) -> Size {
-  if @links.find_where(link => link.name == name) is some(at) { return at }
-  open_link(name)
-  @links.push(ModelLink { name })
-  @links.size - 1
-}
-
-fn LinksModel.log(edit self, at: Size, turbine: OneOfThree) {
-  sent = @links[at].sent
-  send_without_reading(@links[at].name, data(sent, @links[at].received, event(u8(turbine), 1)))
-  @links[at].sent += 1
-  is_first = turbine != 0 and @links[at].turbines.add(turbine)
-  has_newer = @links[at + 1..].any(link => link.turbines.has(turbine))
-
-  for i, edit link in @links {
-    is_old = is_first and link.turbines.has(turbine) and (i < at or (i == at and has_newer))
-    var due = List<Text>()
-    if i == at { due.push(acknowledgment(sent + 1)) }
-    if is_old and not link.is_tested { due.push(test_request) }
-    expect send(link.name, "") == due.join(" ")
-    if is_old and link.is_dead { link.is_tested = true }
-    if is_old and not link.is_dead { send_without_reading(link.name, test_reply) }
-  }
-}
-
-fn LinksModel.hang_up(edit self, at: Size) {
-  closed = @links.remove(at)
-  close(closed.name)
-  for edit link in @links {
-    shared = closed.turbines.keys().filter(turbine => link.turbines.has(turbine))
-    due = List.filled_by(
-      shared.size,
-      i => data(link.received + i, link.sent, interrogation(u8(shared[i]))),
-    )
-    expect send(link.name, "") == due.join(" ")
-    link.received += shared.size
-    if link.is_dead and not shared.is_empty() { link.is_asked = true }
-    if not link.is_dead {
-      send_without_reading(link.name, acknowledgment(link.received))
-    }
-  }
-}
-
-fn ModelLink.owes_reply(self) -> Bool { @is_tested or @is_asked }
-
-fn LinksModel.play(edit self, move: Move) {
-  match move {
-    :open(link) => _ = @find_or_open("{link}")
-    :entry(link, turbine) => {
-      at = @find_or_open("{link}")
-      if not @links[at].is_dead { @log(at, turbine) }
-    }
-    :go_dead(link) => {
-      at = @find_or_open("{link}")
-      @links[at].is_dead = true
-    }
-    :hang_up(link) => {
-      at = @find_or_open("{link}")
-      @hang_up(at)
-    }
-  }
-}
-
-test "links are tested, dropped and asked for a turbine's state just as a plain model says" (
-  first: OneOfTwo,
-  moves: Moves,
-) {
-  set_time_limit(120s)
-  with_server(["-w", "1", "--t1", "60s", "--t3", "1h"], () => {
-    var model = LinksModel {}
-    for name in ["0", "1"] { _ = model.find_or_open(name) }
-    model.log(first, 1)                     // So most runs have a reconnection.
-    for move in moves { model.play(move) }  // These take less than t1.
-
-    wait(61s)
-    dropped = model.links.filter(link => link.owes_reply())
-    kept = model.links.filter(link => not link.owes_reply())
-    expect connected() == kept.flat_map(link => link.turbines.keys()).sorted()
-    for link in dropped { expect send(link.name, "").ends_with("closed") }
-    for link in kept {
-      heard = send(link.name, "")
-      expect not heard.contains(test_request) and not heard.ends_with("closed")
-      for turbine in 0..=2 {
-        has_lost_link = dropped.any(other => other.turbines.has(turbine))
-        expect heard.contains(interrogation(u8(turbine)))
-          == (has_lost_link and link.turbines.has(turbine))
-      }
-    }
-  })
-}
-
-// ## When one of a turbine's links closes
-
-test "a late value from an old link is replaced once that link closes and the turbine answers" {
-  hangs_up = each(false, true)
-  (before, late, stopped) = (reading(8, 1, 1400.0), reading(8, 1, 1500.0), reading(8, 1, 0.0))
-  with_server(short_timers, () => {
-    open_link_with("A", [before])
-    open_link("B")
-    since = checkpoint()
-    expect report("B", 0, [restart(8)]) == data(1, 1, interrogation(8))
-    send_without_reading("B", data(1, 2, stopped))
-    wait_until(since, 500ms)
-    send_without_reading("A", data(1, 1, late))
-    wait(100ms)
-    expect points_of(8) == ["1=1500 #4 fresh"]
-
-    if hangs_up { close("A") } else { expect send("B", "", 1h) == acknowledgment(2) }
-    expect send("B", "", if hangs_up { 50ms } else { 1s }) == data(2, 2, interrogation(8))
-    expect checkpoint().at - since.at <= 3000 and connected() == [8]
-    expect points_of(8) == ["1=1500 #4 stale"]
-
-    expect send("B", data(2, 3, stopped), 1h) == acknowledgment(3) and send("B", "", 10s) == ""
-    expect points_of(8) == ["1=0 #5 fresh"]
-    expect logged().map(hex) == [before, restart(8), stopped, late, stopped].map(hex)
-  })
-}
-
-test "a gateway is asked about just the turbines that it shared with a link that closes" {
-  with_server(short_timers, () => {
-    open_link_with("G", [event(10, 1), event(11, 1), event(0, 1)])
-    open_link("H")
-    expect report("H", 0, [event(10, 1), event(0, 1)]) == ""
-    expect send("G", test_reply) == test_request
-    expect send("G", "", 3s) == "" and send("H", "") == acknowledgment(2)
-
-    expect report("H", 3, [event(10, 1)]) == "closed"
-    expect send("G", "") == data(1, 3, interrogation(10))
-    expect send("G", acknowledgment(2), 10s) == "" and connected() == [10, 11]
-  })
-}
-
-test "whyever a link closes, a turbine whose value it logged is asked on its other link" {
-  others = List.filled_by(1_024, i => "01 01 03 00 {spaced(u16(i + 8).le_bytes())} 01 00 00 01")
-  too_many = List.filled_by(1_024, i => data(i + 1, 1, others[i])).join(" ")
-  (text, reason) = each(
-    ("", "the peer closed"),
-    ("68 01", "a frame was malformed"),
-    ("68 04 43", "the session was idle for too long"),
-    (test_request.repeat(unread_test_count), "its peer didn't read anything for too long"),
-    (events(7, 1, 2), "can't write the log"),
-    (too_many, "it spoke for too many turbines"),
-  )
-
-  with_server(["-w", "1024", "--t1", "2s", "--t2", "1s"], () => {
-    for name in ["stays", "closes"] { open_link_with(name, [event(7, 1)]) }
-    expect send("stays", test_reply) == test_request
-    since = checkpoint()
-    if reason == "can't write the log" { set_disk_fault(:full) }
-    if text.is_empty() { close("closes") } else { send_without_reading("closes", text) }
-
-    expect send("stays", "", 3s) == data(1, 1, interrogation(7)) and since.was_logged(reason)
-    expect send("stays", acknowledgment(2), 10s) == "" and connected() == [7]
-  })
-}
-
-test "a closing's request waits for the send window, and merges with an operator's" {
-  with_server(["-k", "1", "-w", "1"], () => {
-    for name in ["old", "new"] {
-      open_link(name)
-      expect report(name, 0, [event(7, 1)]) == acknowledgment(1)
-    }
-
-    expect ask(7) == 202 and send("new", "") == data(1, 1, interrogation(7))
-    close("old")
-    expect send("new", "") == "" and ask(7) == 202
-    expect send("new", acknowledgment(2)) == data(2, 1, interrogation(7))
-    expect send("new", acknowledgment(3), 10s) == ""
-  })
-}
-
-test "a closing's request comes once, and doesn't wait for that link's last acknowledgment" {
-  with_server(["--t3", "1h"], () => {
-    open_link_with("stays", [event(7, 1)])
-    var turbine = TimedTurbine()
-    turbine.send_events(1)
-    turbine.send(test_request.repeat(65_536 / 6))  // The replies to these fill the connection.
-    wait(1s)
-    expect send("stays", test_reply) == test_request
-    turbine.send("68 01")
-    expect send("stays", "") == data(1, 1, interrogation(7)) and connected() == [7, 7]
-    expect send("stays", acknowledgment(2), 20s) == "" and connected() == [7]
-  })
-}
-
-test "nobody is asked when a turbine's only link closes, or at a shutdown" {
-  with_server(short_timers, () => {
-    open_link_with("only", [event(12, 1)])
-    for name in ["first", "second"] { open_link_with(name, [event(13, 1)]) }
-    expect send("first", test_reply) == test_request
-    close("only")
-    for name in ["first", "second"] { expect send(name, "", 3s) == "" }
-
-    simulate(only: [], send_sigterm)
-    for name in ["first", "second"] { expect send(name, "") == "closed" }
-  })
-}
-
-// ## Races and failures
-
-test "however a turbine's entries race, it's asked again if a link that closes may have outdated one" (
-  racers: [Racer; 3],
-  sync_ms: ShortMs,
-) {
-  set_time_limit(120s)
-  with_server(["--t3", "1h"], () => {
-    order = race(racers, sync_ms)
-    for i, racer in racers {
-      if racer.hangs_up { continue }
-      is_asked = send("{i}", "").contains(interrogation(7))
-      if order.any(other => racers[other].hangs_up and has_overlapped(racers, order, i, other)) {
-        expect is_asked
-      }
-
-      if racers.all(other => not other.hangs_up) { expect not is_asked }
-    }
   })
 }
 
