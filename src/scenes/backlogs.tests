@@ -14,7 +14,7 @@ fn send_backlog(name: Str, count: Size, write_time: Duration) -> Checkpoint {
   _ = open_link_awaiting(name, :acknowledgment)
   set_disk_fault(:slow(write_time))
   since = checkpoint()
-  send_without_reading(name, List.filled_by(count, i => data(i, 0, event(7, i % 256))).join(" "))
+  send_without_reading(name, List.filled_by(count, i => data(i, 0, event(7, i))).join(" "))
   since
 }
 

@@ -2,10 +2,10 @@
 import server/scenarios { checkpoint, set_disk_fault, wait }
 import ./helpers/operator { ask, logged, points_of, standing }
 import ./helpers/setup { with_server }
-import ./helpers/turbine { connect, open_link, open_link_awaiting, send }
+import ./helpers/turbine { connect, open_link, open_link_awaiting, report, send }
 import ./helpers/wire {
-  acknowledgment, data, event, events, spaced, start_confirmation, start_request, test_reply,
-  test_request,
+  acknowledgment, data, event, event_from_each, events, start_confirmation, start_request,
+  test_reply, test_request,
 }
 
 with scenarios
@@ -72,13 +72,10 @@ test "a stray test reply or start confirmation is ignored" {
 test "a link may speak for 1,024 turbines, and closes after one more" {
   with_server(["-w", "1024"], () => {
     open_link("a")
-    greetings = List.filled_by(
-      1_025,
-      i => data(i, 1, "01 01 03 00 {spaced(u16(i + 1).le_bytes())} 01 00 00 01"),
-    )
-    expect send("a", greetings[..1_024].join(" ")) == acknowledgment(1_024)
+    greetings = event_from_each(1, 1_025)
+    expect report("a", 0, greetings[..1_024]) == acknowledgment(1_024)
     expect ask(1_024) == 202 and send("a", "") != ""
-    expect send("a", greetings[1_024]) == "{acknowledgment(1_025)} closed"
+    expect report("a", 1_024, greetings[1_024..]) == "{acknowledgment(1_025)} closed"
     for turbine in [1, 1_025] {
       expect standing(turbine) == "too_many_turbines"
       expect points_of(turbine) == ["1=true #{turbine} stale"]

@@ -107,7 +107,7 @@ fn numbers_to(end: Size) -> Text { List.filled_by(end, i => "{i}").join(",") }
 test "the farm comes in pages of 100 unless it's asked, and a bad value is refused" {
   with_server(["-w", "101"], () => {
     open_link("a")
-    expect report("a", 0, List.filled_by(101, i => event(u8(101 - i), 0))) == acknowledgment(101)
+    expect report("a", 0, List.filled_by(101, i => event(101 - i, 0))) == acknowledgment(101)
     expect turbines_at("/state") == List.filled_by(100, i => i + 1)
     expect operator().get("/state").int_at("next") == 100
     for (query, count) in [
@@ -228,7 +228,7 @@ fn expect_state_from_log(state: scenarios.Reply) -> Int {
 }
 
 fn two_readings(turbine: Int) -> List<Text> {
-  [1, 2].map(i => reading(u8(turbine), 1, F32(turbine * 10 + i)))
+  [1, 2].map(i => reading(turbine, 1, F32(turbine * 10 + i)))
 }
 
 test "a reply that races with turbines is the log up to its as_of, with all that was acknowledged" {

@@ -69,7 +69,7 @@ fn Model.play(edit self, step: Step) {
       @values[(turbine, second)] = ModelValue { value: value + 1, entry: @entries, link }
     }
     :restart(link, which, mark) => {
-      @log(link, 7 + which, marked(restart(u8(7 + which)), mark))
+      @log(link, 7 + which, marked(restart(7 + which), mark))
       for (turbine, _), edit it in @values {
         if turbine == 7 + which and mark is :plain { it.is_stale = true }
       }

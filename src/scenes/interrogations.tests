@@ -54,7 +54,7 @@ test "only an operator can ask, and only about a turbine that's connected" {
 test "requests wait while the send window is full, and a repeated one is sent once" {
   with_server(["-k", "2", "-w", "4"], () => {
     open_link("gateway")
-    greetings = List.filled_by(4, i => data(i, 1, event(u8(i + 1), 0)))
+    greetings = List.filled_by(4, i => data(i, 1, event(i + 1, 0)))
     expect send("gateway", greetings.join(" ")) == acknowledgment(4)
 
     for turbine in [1, 2, 3, 4, 3] { expect ask(turbine) == 202 }
@@ -107,11 +107,11 @@ test "turbines and operators that act at once each get their own answers" {
   with_server(["-w", "2"], () => {
     for turbine in 1..=3 {
       open_link("{turbine}")
-      expect send("{turbine}", events(u8(turbine), 0, 2)) == acknowledgment(2)
+      expect send("{turbine}", events(turbine, 0, 2)) == acknowledgment(2)
     }
 
     replies = simulate(only: [], () => tasks.map_index(3, i => {
-      turbine = u8(i + 1)
+      turbine = i + 1
       (reply, status) =
         tasks.all(() => send("{turbine}", events(turbine, 2, 4)), () => ask(turbine))
       expect status == 202
@@ -119,7 +119,7 @@ test "turbines and operators that act at once each get their own answers" {
     }))
 
     for i, reply in replies {
-      turbine = u8(i + 1)
+      turbine = i + 1
       asked_first = "{data(1, 2, interrogation(turbine))} {acknowledgment(4)}"
       asked_last = "{acknowledgment(4)} {data(1, 4, interrogation(turbine))}"
       expect reply == asked_first or reply == asked_last

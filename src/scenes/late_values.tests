@@ -1,7 +1,6 @@
 // A link may have brought a late value, so when it closes, its turbines are interrogated on their
 // other links.
 import server/scenarios { checkpoint, close, send_sigterm, set_disk_fault, wait }
-import /src/helpers { hex }
 import ./helpers/operator { ask, connected, logged, points_of }
 import ./helpers/racers { Racer, ShortMs, has_overlapped, race }
 import ./helpers/setup { short_timers, wait_until, with_server }
@@ -10,7 +9,7 @@ import ./helpers/turbine {
   open_link, open_link_with, report, send, send_without_reading, unread_test_count,
 }
 import ./helpers/wire {
-  acknowledgment, data, event, events, interrogation, reading, restart, spaced, test_reply,
+  acknowledgment, data, event, event_from_each, events, interrogation, reading, restart, test_reply,
   test_request,
 }
 
@@ -37,7 +36,7 @@ test "a late value from an old link is replaced once that link closes and the tu
 
     expect send("B", data(2, 3, stopped), 1h) == acknowledgment(3) and send("B", "", 10s) == ""
     expect points_of(8) == ["1=0 #5 fresh"]
-    expect logged().map(hex) == [before, restart(8), stopped, late, stopped].map(hex)
+    expect logged() == [before, restart(8), stopped, late, stopped]
   })
 }
 
@@ -56,7 +55,7 @@ test "a gateway is asked about just the turbines that it shared with a link that
 }
 
 test "whyever a link closes, a turbine whose value it logged is asked on its other link" {
-  others = List.filled_by(1_024, i => "01 01 03 00 {spaced(u16(i + 8).le_bytes())} 01 00 00 01")
+  others = event_from_each(8, 1_024)
   too_many = List.filled_by(1_024, i => data(i + 1, 1, others[i])).join(" ")
   (text, reason) = each(
     ("", "the peer closed"),

@@ -54,7 +54,7 @@ test "an event that can't be logged isn't acknowledged, and its link closes" {
 test "whatever fails, every acknowledged event is in the log, once and in order" {
   with_server(["-w", "2"], () => {
     for name in ["1", "2"] { open_link(name) }
-    replies = simulate(() => tasks.map_index(2, i => send("{i + 1}", events(u8(i + 1), 0, 4), 5s)))
+    replies = simulate(() => tasks.map_index(2, i => send("{i + 1}", events(i + 1, 0, 4), 5s)))
 
     // A failed sync can leave bytes that look saved, so write again and then cut the power.
     open_link("later")
@@ -64,7 +64,7 @@ test "whatever fails, every acknowledged event is in the log, once and in order"
     expect logged_from(3) == [event(3, 0), event(3, 1)]
 
     for i, reply in replies {
-      turbine = u8(i + 1)
+      turbine = i + 1
       kept = logged_from(turbine)
       expect kept == List.filled_by(kept.size, point => event(turbine, point))
       for count in 1..=4 {

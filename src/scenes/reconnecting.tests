@@ -13,7 +13,7 @@ import ./helpers/turbine {
   send_without_reading,
 }
 import ./helpers/wire {
-  acknowledgment, acknowledgments, data, event, events, float_at, interrogation, reading, spaced,
+  acknowledgment, acknowledgments, data, event, event_from_each, events, interrogation, reading,
   test_reply, test_request,
 }
 
@@ -74,7 +74,7 @@ test "the cases 1 to 6 of reconnecting, in order" {
     expect send("H", "") == "{test_request} {data(1, 1, interrogation(10))} closed"
 
     // 5
-    no_turbines = [reading(0, 1, 1.0), "0d 01 03 00 ff ff {float_at(1, 1.0)}"]
+    no_turbines = [reading(0, 1, 1.0), reading(65_535, 1, 1.0)]
     open_link_with("K", [reading(11, 1, 1.0)] + no_turbines)
     open_link_with("L", [reading(12, 1, 1.0)] + no_turbines)
     expect send("K", "", 10s) == "" and send("L", "") == "" and points_of(11) == ["1=1 #11 fresh"]
@@ -226,7 +226,7 @@ test "a turbine that's one too many for its new link has still reconnected" {
   with_server(["-w", "1025", "--t1", "2s", "--t2", "1s"], () => {
     open_link_with("old", [event(7, 1)])
     open_link("gateway")
-    others = List.filled_by(1_024, i => "01 01 03 00 {spaced(u16(i + 8).le_bytes())} 01 00 00 01")
+    others = event_from_each(8, 1_024)
     expect report("gateway", 0, others + [event(7, 2)]) == "{acknowledgment(1_025)} closed"
     wait(2s)
     expect standing(7) == "overdue"
@@ -261,7 +261,7 @@ test "a link that closes while another's first entry is still being written is n
 test "on a busy disk, every dead link goes, however soon after its entry the new link's comes" {
   (sync_time, pause) = each((1s, 300ms), (10ms, 0s))
   with_server(short_timers, () => {
-    turbines = List.filled_by(10, i => u8(i + 1))
+    turbines = List.filled_by(10, i => i + 1)
     for turbine in turbines {
       for name in ["old", "new"] { open_link("{name} {turbine}") }
     }
@@ -285,7 +285,7 @@ test "on a busy disk, every dead link goes, however soon after its entry the new
     })
 
     expect checkpoint().at - since.at <= 3000
-    expect connected() == turbines.map(turbine => Int(turbine))
+    expect connected() == turbines
     for turbine in turbines {
       expect points_of(turbine).map(text => text.ends_with("stale")) == [true, false]
       expect send("old {turbine}", "").ends_with("closed")

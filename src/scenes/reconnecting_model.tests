@@ -41,7 +41,7 @@ fn LinksModel.find_or_open(edit self, name: Str) -> Size {
 
 fn LinksModel.log(edit self, at: Size, turbine: OneOfThree) {
   sent = @links[at].sent
-  send_without_reading(@links[at].name, data(sent, @links[at].received, event(u8(turbine), 1)))
+  send_without_reading(@links[at].name, data(sent, @links[at].received, event(turbine, 1)))
   @links[at].sent += 1
   is_first = turbine != 0 and @links[at].turbines.add(turbine)
   has_newer = @links[at + 1..].any(link => link.turbines.has(turbine))
@@ -64,7 +64,7 @@ fn LinksModel.hang_up(edit self, at: Size) {
     shared = closed.turbines.keys().filter(turbine => link.turbines.has(turbine))
     due = List.filled_by(
       shared.size,
-      i => data(link.received + i, link.sent, interrogation(u8(shared[i]))),
+      i => data(link.received + i, link.sent, interrogation(shared[i])),
     )
     expect send(link.name, "") == due.join(" ")
     link.received += shared.size
@@ -116,7 +116,7 @@ test "links are tested, dropped and asked for a turbine's state just as a plain 
       expect not heard.contains(test_request) and not heard.ends_with("closed")
       for turbine in 0..=2 {
         has_lost_link = dropped.any(other => other.turbines.has(turbine))
-        expect heard.contains(interrogation(u8(turbine)))
+        expect heard.contains(interrogation(turbine))
           == (has_lost_link and link.turbines.has(turbine))
       }
     }

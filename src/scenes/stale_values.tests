@@ -7,7 +7,8 @@ import ./helpers/setup { with_server }
 import ./helpers/timed_turbine { TimedTurbine }
 import ./helpers/turbine { open_link, report, send, send_without_reading, unread_test_count }
 import ./helpers/wire {
-  acknowledgment, data, event, events, interrogation, restart, spaced, start_request, test_request,
+  acknowledgment, data, event, event_from_each, events, interrogation, restart, start_request,
+  test_request,
 }
 
 with scenarios
@@ -103,7 +104,7 @@ test "a restart that closes its link, as a turbine too many, is still asked abou
   with_server(["-w", "1024"], () => {
     for name in ["own", "gateway"] { open_link(name) }
     expect report("own", 0, [event(7, 1)]) == ""
-    others = List.filled_by(1_024, i => "01 01 03 00 {spaced(u16(i + 8).le_bytes())} 01 00 00 01")
+    others = event_from_each(8, 1_024)
     expect report("gateway", 0, others) == acknowledgment(1_024)
     expect report("gateway", 1_024, [restart(7)]) == "{acknowledgment(1_025)} closed"
     expect send("own", "") == "{test_request} {data(1, 1, interrogation(7))}"

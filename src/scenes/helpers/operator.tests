@@ -2,18 +2,21 @@
 import server/scenarios { TestClient, anonymous }
 import /src/helpers { hex }
 import ./setup { token }
+import ./wire { spaced }
 
 pub fn operator() -> TestClient { anonymous().with_header("authorization", "Bearer {token}") }
 
 // ## The log
 
-// The ASDUs in the log, in hex.
+// The ASDUs in the log, spelled as those in wire.tests are.
 pub fn logged() -> List<Text> {
   page = operator().get("/events?limit=1000")
-  List.filled_by(page.int_at("entries.size"), i => page.text_at("entries.{i}.asdu"))
+  List.filled_by(page.int_at("entries.size"), i => spaced(hex(page.text_at("entries.{i}.asdu"))))
 }
 
-pub fn logged_from(turbine: u8) -> List<Text> { logged().filter(asdu => hex(asdu)[4] == turbine) }
+pub fn logged_from(turbine: Int) -> List<Text> {
+  logged().filter(asdu => hex(asdu).le16(4) == u16(turbine))
+}
 
 pub fn entry_time(id: Int) -> Text {
   operator().get("/events?after={id - 1}").text_at("entries.0.logged_at")

@@ -26,35 +26,47 @@ pub fn data(sent: Int, received: Int, asdu: Str) -> Text {
 }
 
 // The data frames with the numbers from `first` up to `end`. Each one's point is its number.
-pub fn events(turbine: u8, first: Size, end: Size) -> Text {
+pub fn events(turbine: Int, first: Size, end: Size) -> Text {
   List.filled_by(end - first, i => data(first + i, 1, event(turbine, first + i))).join(" ")
 }
 
 // ## ASDUs
 
-pub const interrogate_all = "64 01 06 00 ff ff 00 00 00 14"
+// The start of an ASDU that has one object. `cause` also has the bits for a test and for a negative
+// entry.
+fn header(type_id: Str, cause: Str, turbine: Int) -> Text {
+  "{type_id} 01 {cause} 00 {spaced(u16(turbine).le_bytes())}"
+}
 
-pub fn interrogation(turbine: u8) -> Text { "64 01 06 00 {spaced([turbine])} 00 00 00 00 14" }
+fn point_address(point: Int) -> Text { spaced(u32(point).le_bytes()[..3]) }
 
-// The ASDU that says that a turbine's point has turned on.
-pub fn event(turbine: u8, point: Int) -> Text {
-  codec.hex([1, 1, 3, 0, turbine, 0, u8(point), 0, 0, 1])
+pub fn interrogation(turbine: Int) -> Text { "{header("64", "06", turbine)} 00 00 00 14" }
+
+pub const interrogate_all = interrogation(65_535)
+
+// Says that a turbine's point has turned on.
+pub fn event(turbine: Int, point: Int) -> Text {
+  "{header("01", "03", turbine)} {point_address(point)} 01"
+}
+
+// An event at point 1 from each of this many turbines, whose addresses run on from `first`.
+pub fn event_from_each(first: Int, count: Size) -> List<Text> {
+  List.filled_by(count, i => event(first + i, 1))
 }
 
 pub fn float_at(point: Int, value: F32, flags: Str = "00") -> Text {
-  "{spaced(u32(point).le_bytes()[..3])} {spaced(value.bits().le_bytes())} {flags}"
+  "{point_address(point)} {spaced(value.bits().le_bytes())} {flags}"
 }
 
-// `cause` also has the bits for a test and for a negative entry.
-pub fn reading(turbine: u8, point: Int, value: F32, cause: Str = "03") -> Text {
-  "0d 01 {cause} 00 {spaced([turbine])} 00 {float_at(point, value)}"
+pub fn reading(turbine: Int, point: Int, value: F32, cause: Str = "03") -> Text {
+  "{header("0d", cause, turbine)} {float_at(point, value)}"
 }
 
-pub fn restart(turbine: u8, cause: Str = "04") -> Text {
-  "46 01 {cause} 00 {spaced([turbine])} 00 00 00 00 00"
+pub fn restart(turbine: Int, cause: Str = "04") -> Text {
+  "{header("46", cause, turbine)} 00 00 00 00"
 }
 
 // An ASDU of 249 bytes from turbine 7, with 48 readings.
 pub fn largest_event(point: Int) -> Text {
-  "0db003000700{point.hex(2)}0000{"0090bb4400".repeat(48)}"
+  "0d b0 03 00 07 00 {point_address(point)}{" 00 90 bb 44 00".repeat(48)}"
 }
