@@ -8,7 +8,7 @@ import ./helpers/setup { with_server }
 import ./helpers/timed_turbine { Bursts, Millis, TimedTurbine, round_time }
 import ./helpers/turbine { expect_at, open_link, send }
 import ./helpers/wire {
-  acknowledgment, data, event, events, largest_event, test_reply, test_request,
+  acknowledgment, data_frames, event, events, largest_event, test_reply, test_request,
 }
 
 with scenarios
@@ -88,7 +88,7 @@ test "events that arrive during a slow write are in time, however many reads the
     var turbine = TimedTurbine()
     turbine.send_to_slow_write(1, 12s)
     turbine.listen_until(1s)
-    turbine.send(List.filled_by(240, i => data(i + 1, 1, largest_event(i))).join(" "))
+    turbine.send(data_frames(1, 1, List.filled_by(240, largest_event)))
     turbine.listen_until(30s)
     (at, frame) = turbine.heard.last() else panic("nothing was acknowledged")
     expect frame == acknowledgment(241) and 12s <= at <= 12.2s

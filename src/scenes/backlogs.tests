@@ -4,7 +4,7 @@ import ./helpers/inputs { SmallWindow }
 import ./helpers/operator { ask, logged, operator }
 import ./helpers/setup { with_server }
 import ./helpers/turbine { open_link_awaiting, read_through, send, send_without_reading }
-import ./helpers/wire { acknowledgment, acknowledgments, data, event, interrogation }
+import ./helpers/wire { acknowledgment, acknowledgments, data, data_frames, event, interrogation }
 
 with scenarios
 
@@ -14,7 +14,7 @@ fn send_backlog(name: Str, count: Size, write_time: Duration) -> Checkpoint {
   _ = open_link_awaiting(name, :acknowledgment)
   set_disk_fault(:slow(write_time))
   since = checkpoint()
-  send_without_reading(name, List.filled_by(count, i => data(i, 0, event(7, i))).join(" "))
+  send_without_reading(name, data_frames(0, 0, List.filled_by(count, i => event(7, i))))
   since
 }
 
@@ -77,7 +77,7 @@ test "a backlog of many points takes several writes, even if it fits in the wind
 
     // The server reads all of these at once, to find the reply behind them.
     most_points = "01 ff 03 00 07 00 00 00 00 {"01".repeat(127)}"
-    burst = List.filled_by(100, i => data(i + 1, 0, most_points)).join(" ")
+    burst = data_frames(1, 0, List.filled(100, most_points))
     expect send("a", "{burst} {acknowledgment(1)}", 10s) == acknowledgment(101)
 
     page = operator().get("/events?after=1")

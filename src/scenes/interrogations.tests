@@ -3,8 +3,8 @@ import tasks
 import server/scenarios { anonymous, close, wait }
 import ./helpers/operator { ask, connected, logged_from, operator }
 import ./helpers/setup { with_server }
-import ./helpers/turbine { open_link, send }
-import ./helpers/wire { acknowledgment, data, event, events, interrogation }
+import ./helpers/turbine { open_link, report, send }
+import ./helpers/wire { acknowledgment, data, event, event_from_each, events, interrogation }
 
 with scenarios
 
@@ -54,8 +54,7 @@ test "only an operator can ask, and only about a turbine that's connected" {
 test "requests wait while the send window is full, and a repeated one is sent once" {
   with_server(["-k", "2", "-w", "4"], () => {
     open_link("gateway")
-    greetings = List.filled_by(4, i => data(i, 1, event(i + 1, 0)))
-    expect send("gateway", greetings.join(" ")) == acknowledgment(4)
+    expect report("gateway", 0, event_from_each(1, 4)) == acknowledgment(4)
 
     for turbine in [1, 2, 3, 4, 3] { expect ask(turbine) == 202 }
     expect send("gateway", "") == "{data(1, 4, interrogation(1))} {data(2, 4, interrogation(2))}"

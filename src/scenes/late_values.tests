@@ -9,8 +9,8 @@ import ./helpers/turbine {
   open_link, open_link_with, report, send, send_without_reading, unread_test_count,
 }
 import ./helpers/wire {
-  acknowledgment, data, event, event_from_each, events, interrogation, reading, restart, test_reply,
-  test_request,
+  acknowledgment, data, data_frames, event, event_from_each, events, interrogation, reading,
+  restart, test_reply, test_request,
 }
 
 with scenarios
@@ -55,8 +55,7 @@ test "a gateway is asked about just the turbines that it shared with a link that
 }
 
 test "whyever a link closes, a turbine whose value it logged is asked on its other link" {
-  others = event_from_each(8, 1_024)
-  too_many = List.filled_by(1_024, i => data(i + 1, 1, others[i])).join(" ")
+  too_many = data_frames(1, 1, event_from_each(8, 1_024))
   (text, reason) = each(
     ("", "the peer closed"),
     ("68 01", "a frame was malformed"),

@@ -4,7 +4,7 @@ import server/scenarios { power_loss, set_disk_fault, start }
 import ./helpers/operator { logged, logged_from }
 import ./helpers/setup { with_server }
 import ./helpers/turbine { open_link, send }
-import ./helpers/wire { acknowledgment, event, events }
+import ./helpers/wire { acknowledgment, acknowledgments, event, events }
 
 with scenarios
 
@@ -13,7 +13,7 @@ test "events are logged at once, and acknowledged each time that the window fill
     open_link("a")
     expect send("a", events(7, 0, 2)) == ""
     expect logged() == [event(7, 0), event(7, 1)]
-    expect send("a", events(7, 2, 10)) == [3, 6, 9].map(acknowledgment).join(" ")
+    expect send("a", events(7, 2, 10)) == acknowledgments(3, window: 3)
     expect logged() == List.filled_by(10, i => event(7, i))
   })
 }

@@ -8,8 +8,8 @@ import ./helpers/turbine {
   unread_test_count,
 }
 import ./helpers/wire {
-  acknowledgment, data, event, events, interrogate_all, largest_event, start_confirmation,
-  test_reply, test_request,
+  acknowledgment, acknowledgments, data, data_frames, event, events, interrogate_all, largest_event,
+  start_confirmation, test_reply, test_request,
 }
 
 with scenarios
@@ -135,7 +135,7 @@ test "a reply that arrives in time counts, even behind a burst of the largest fr
     expect send("a", data(0, received, largest_event(0)), 100ms) == ""
     set_disk_fault(:ok)
 
-    burst = List.filled_by(count, i => data(i + 1, received, largest_event(i + 1))).join(" ")
+    burst = data_frames(1, received, List.filled_by(count, i => largest_event(i + 1)))
     last = data(count + 1, 1, largest_event(count + 1))
     expect send("a", "{burst} {reply} {last}", 10s) == acknowledgment(count + 2)
     expect send("a", test_request) == test_reply
@@ -183,7 +183,7 @@ test "a turbine hasn't stalled if the rest of a frame arrives during a long wait
     expect send("a", "68") == ""
     expect send("a", "{events(7, 0, 1).trim_prefix("68")} 68") == ""
     set_disk_fault(:ok)
-    expect send("a", events(7, 1, 2).trim_prefix("68"), 1m) == [1, 2].map(acknowledgment).join(" ")
+    expect send("a", events(7, 1, 2).trim_prefix("68"), 1m) == acknowledgments(2)
   })
 }
 

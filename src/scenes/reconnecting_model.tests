@@ -5,7 +5,9 @@ import ./helpers/inputs { OneOfThree, OneOfTwo }
 import ./helpers/operator { connected }
 import ./helpers/setup { with_server }
 import ./helpers/turbine { open_link, send, send_without_reading }
-import ./helpers/wire { acknowledgment, data, event, interrogation, test_reply, test_request }
+import ./helpers/wire {
+  acknowledgment, data, data_frames, event, interrogation, test_reply, test_request,
+}
 
 with scenarios
 
@@ -62,11 +64,7 @@ fn LinksModel.hang_up(edit self, at: Size) {
   close(closed.name)
   for edit link in @links {
     shared = closed.turbines.keys().filter(turbine => link.turbines.has(turbine))
-    due = List.filled_by(
-      shared.size,
-      i => data(link.received + i, link.sent, interrogation(shared[i])),
-    )
-    expect send(link.name, "") == due.join(" ")
+    expect send(link.name, "") == data_frames(link.received, link.sent, shared.map(interrogation))
     link.received += shared.size
     if link.is_dead and not shared.is_empty() { link.is_asked = true }
     if not link.is_dead {

@@ -5,8 +5,8 @@ import server/scenarios { set_disk_fault, wait }
 import /src/helpers { hex }
 import ./turbine { unread_test_count }
 import ./wire {
-  acknowledgment, data, events, interrogate_all, largest_event, spaced, start_confirmation,
-  start_request, test_reply, test_request,
+  acknowledgment, data, data_frames, events, interrogate_all, largest_event, spaced,
+  start_confirmation, start_request, test_reply, test_request,
 }
 
 // It has a socket of its own, since a scene's steps only report a reply 100 ms later. Its times
@@ -102,7 +102,7 @@ pub fn TimedTurbine.play(edit self, bursts: Bursts, stall: Duration) -> List<Dur
   var arrivals = List<Duration>()
   for burst in bursts {
     first = arrivals.size
-    text = List.filled_by(burst.size, i => data(first + i, 1, largest_event(first + i))).join(" ")
+    text = data_frames(first, 1, List.filled_by(burst.size, i => largest_event(first + i)))
     split = if burst.is_split { 3 } else { 0 }
     @send(text[..split])
     end = @now() + 1ms * burst.pause_ms

@@ -2,23 +2,26 @@
 import server/scenarios { Checkpoint, checkpoint, connect_to, write_bytes, write_bytes_until }
 import /src/helpers { hex }
 import ./wire {
-  acknowledgment, data, interrogate_all, spaced, start_confirmation, start_request, test_reply,
-  test_request,
+  acknowledgment, data, data_frames, interrogate_all, spaced, start_confirmation, start_request,
+  test_reply, test_request,
 }
 
 // ## Sending and reading
 
-// Sends frames on the named link, and returns what arrives first, followed by "closed" if it
-// closes.
-pub fn send(name: Str, text: Str, timeout: Duration = 500ms) -> Text {
-  reply = write_bytes(name, hex(text), timeout)
+// What the server sent, followed by "closed" if it closed the link.
+fn describe(reply: scenarios.Reply) -> Text {
   "{spaced(reply.bytes())}{if reply.is_closed() { " closed" } else { "" }}".trim()
+}
+
+// Sends frames on the named link, and returns what arrives first.
+pub fn send(name: Str, text: Str, timeout: Duration = 500ms) -> Text {
+  describe(write_bytes(name, hex(text), timeout))
 }
 
 // Sends ASDUs, numbered from `first`, on a link that has acknowledged one data frame. Returns what
 // the server sends.
 pub fn report(name: Str, first: Size, asdus: [Text]) -> Text {
-  send(name, List.filled_by(asdus.size, i => data(first + i, 1, asdus[i])).join(" "))
+  send(name, data_frames(first, 1, asdus))
 }
 
 pub fn send_without_reading(name: Str, text: Str) {
@@ -27,8 +30,7 @@ pub fn send_without_reading(name: Str, text: Str) {
 
 // Returns all that the server sends, until it has sent `ending` or closed the link.
 pub fn read_through(name: Str, ending: Str) -> Text {
-  reply = write_bytes_until(name, [], 1h, so_far => spaced(so_far.bytes()).contains(ending))
-  "{spaced(reply.bytes())}{if reply.is_closed() { " closed" } else { "" }}"
+  describe(write_bytes_until(name, [], 1h, so_far => spaced(so_far.bytes()).contains(ending)))
 }
 
 // Expects the link to be silent until this many seconds after a checkpoint, and then to give this.

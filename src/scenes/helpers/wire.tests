@@ -25,9 +25,14 @@ pub fn data(sent: Int, received: Int, asdu: Str) -> Text {
   "68 {spaced([u8(4 + hex(asdu).size)])} {number(sent)} {number(received)} {spaced(hex(asdu))}"
 }
 
+// A data frame for each ASDU, numbered from `first`.
+pub fn data_frames(first: Int, received: Int, asdus: [Text]) -> Text {
+  List.filled_by(asdus.size, i => data(first + i, received, asdus[i])).join(" ")
+}
+
 // The data frames with the numbers from `first` up to `end`. Each one's point is its number.
 pub fn events(turbine: Int, first: Size, end: Size) -> Text {
-  List.filled_by(end - first, i => data(first + i, 1, event(turbine, first + i))).join(" ")
+  data_frames(first, 1, List.filled_by(end - first, i => event(turbine, first + i)))
 }
 
 // ## ASDUs
