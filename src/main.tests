@@ -2,7 +2,7 @@
 // subject.
 import tasks
 import server/scenarios { checkpoint, run_command, send_sigterm, set_disk_fault, wait }
-import ./scenes/helpers/setup { token, with_server }
+import ./scenes/helpers/setup { address_flags, before_start, with_server }
 import ./scenes/helpers/turbine { open_link, send }
 import ./scenes/helpers/wire { acknowledgment, events }
 
@@ -12,8 +12,8 @@ with scenarios
 
 test "windows and timers that make no sense are refused" {
   flags = each("-k 0", "-w 32768", "--t3 0s", "--t1 49h", "--t1 10s --t2 10s")
-  scenarios.run(main, autostart: false, settings: ["OPERATOR_TOKENS=ann:{token}"], () => {
-    result = run_command("--listen 127.0.0.1:2404 --http 127.0.0.1:8090 {flags}")
+  before_start(() => {
+    result = run_command("{address_flags} {flags}")
     expect result.exit_code == 2 and result.stderr.contains("must")
   })
 }

@@ -6,7 +6,7 @@ import ./helpers/inputs { SmallWindow }
 import ./helpers/operator { logged, operator }
 import ./helpers/setup { with_server }
 import ./helpers/timed_turbine { Bursts, Millis, TimedTurbine, round_time }
-import ./helpers/turbine { expect_at, open_link, send }
+import ./helpers/turbine { expect_at, open_link, send, tests_to_fill }
 import ./helpers/wire {
   acknowledgment, data_frames, event, events, largest_event, test_reply, test_request,
 }
@@ -155,7 +155,7 @@ test "an acknowledgment that comes due while its turbine isn't reading waits for
   with_server([], () => {
     var turbine = TimedTurbine()
     turbine.send_events(1)
-    turbine.send(test_request.repeat(10_800))  // The connection just holds the replies to these.
+    turbine.send(test_request.repeat(tests_to_fill - 100))
     wait(1s)
     turbine.send(test_request.repeat(300) + events(7, 1, 2)[..early_size])
     wait(2s)

@@ -6,7 +6,7 @@ import ./helpers/racers { Racer, ShortMs, has_overlapped, race }
 import ./helpers/setup { short_timers, wait_until, with_server }
 import ./helpers/timed_turbine { TimedTurbine }
 import ./helpers/turbine {
-  open_link, open_link_with, report, send, send_without_reading, unread_test_count,
+  open_link, open_link_with, report, send, send_without_reading, tests_to_block, tests_to_fill,
 }
 import ./helpers/wire {
   acknowledgment, data, data_frames, event, event_from_each, events, interrogation, reading,
@@ -60,7 +60,7 @@ test "whyever a link closes, a turbine whose value it logged is asked on its oth
     ("", "the peer closed"),
     ("68 01", "a frame was malformed"),
     ("68 04 43", "the session was idle for too long"),
-    (test_request.repeat(unread_test_count), "its peer didn't read anything for too long"),
+    (test_request.repeat(tests_to_block), "its peer didn't read anything for too long"),
     (events(7, 1, 2), "can't write the log"),
     (too_many, "it spoke for too many turbines"),
   )
@@ -97,7 +97,7 @@ test "a closing's request comes once, and doesn't wait for that link's last ackn
     open_link_with("stays", [event(7, 1)])
     var turbine = TimedTurbine()
     turbine.send_events(1)
-    turbine.send(test_request.repeat(65_536 / 6))  // The replies to these fill the connection.
+    turbine.send(test_request.repeat(tests_to_fill))
     wait(1s)
     expect send("stays", test_reply) == test_request
     turbine.send("68 01")

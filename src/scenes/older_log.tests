@@ -10,7 +10,7 @@ import /src/event_log
 import /src/helpers { hex }
 import /src/main
 import ./helpers/operator { entry_time, logged, operator, points_of, turbines_at }
-import ./helpers/setup { token }
+import ./helpers/setup { before_start, settings_with }
 import ./helpers/turbine { open_link, report }
 import ./helpers/wire { acknowledgment, reading, restart }
 
@@ -63,18 +63,8 @@ fn either_build() -> u8 {
 
 // The server hasn't started when the scenario begins. `start(["BUILD=new"])` does that.
 fn with_old_log(padding: Size, scenario: fn()) {
-  (variable, size) = ("OPERATOR_TOKENS=ann:{token}", "PADDING={padding}")
-  settings: List<Str> = [
-    "--listen",
-    "127.0.0.1:2404",
-    "--http",
-    "127.0.0.1:8090",
-    "-w",
-    "1",
-    "BUILD=old",
-    variable,
-    size,
-  ]
+  size = "PADDING={padding}"
+  settings = settings_with(["-w", "1", "BUILD=old", size])
   scenarios.run(either_build, autostart: false, settings: settings, () => {
     expect run_command("").exit_code == 0
     scenario()
@@ -156,10 +146,9 @@ test "however long an older log is and however slow the disk, its count rises at
 }
 
 test "a start on an empty folder says nothing of an older log" {
-  variable = "OPERATOR_TOKENS=ann:{token}"
-  scenarios.run(main.main, autostart: false, settings: [variable], () => {
+  before_start(() => {
     since = checkpoint()
-    start(["--listen", "127.0.0.1:2404", "--http", "127.0.0.1:8090"])
+    start([])
     expect logged() == [] and progress_lines(since) == []
   })
 }

@@ -5,7 +5,7 @@ import ./helpers/operator { connected, logged }
 import ./helpers/setup { with_server }
 import ./helpers/turbine {
   Awaited, connect, expect_at, open_link, open_link_awaiting, send, send_without_reading,
-  unread_test_count,
+  tests_to_block,
 }
 import ./helpers/wire {
   acknowledgment, acknowledgments, data, data_frames, event, events, interrogate_all, largest_event,
@@ -147,9 +147,9 @@ test "a reply that arrives in time counts, even if the server is waiting for the
   with_server([], () => {
     _ = open_link_awaiting("a", :acknowledgment)
     wait(5s)
-    send_without_reading("a", test_request.repeat(unread_test_count) + acknowledgment(1))
+    send_without_reading("a", test_request.repeat(tests_to_block) + acknowledgment(1))
     wait(12s)
-    expect write_bytes("a", [], 1s).bytes() == hex(test_reply.repeat(unread_test_count))
+    expect write_bytes("a", [], 1s).bytes() == hex(test_reply.repeat(tests_to_block))
     expect send("a", test_request) == test_reply
   })
 }
@@ -193,7 +193,7 @@ test "a link closes t1 after its turbine stops reading, while a healthy one carr
     open_link("healthy")
     expect send("deaf", events(7, 0, 1)) == acknowledgment(1)
     since = checkpoint()
-    send_without_reading("deaf", test_request.repeat(unread_test_count))
+    send_without_reading("deaf", test_request.repeat(tests_to_block))
 
     wait(11.5s)
     expect send("healthy", events(8, 0, 1)) == acknowledgment(1) and connected() == [7, 8]

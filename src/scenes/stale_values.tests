@@ -5,7 +5,9 @@ import server/scenarios { checkpoint, close, power_loss, set_disk_fault, start, 
 import ./helpers/operator { operator, points_of, standing }
 import ./helpers/setup { with_server }
 import ./helpers/timed_turbine { TimedTurbine }
-import ./helpers/turbine { open_link, report, send, send_without_reading, unread_test_count }
+import ./helpers/turbine {
+  open_link, report, send, send_without_reading, tests_to_block, tests_to_fill,
+}
 import ./helpers/wire {
   acknowledgment, data, event, event_from_each, events, interrogation, restart, start_request,
   test_request,
@@ -17,9 +19,9 @@ with scenarios
 
 test "a turbine's state says when and why its link closed, and its values are then stale" {
   (text, seconds, reason) = each(
-    ("", 35, "overdue"),                                      // It answers no test,
-    ("68 04 43", 15, "overdue"),                              // stalls partway through a frame,
-    (test_request.repeat(unread_test_count), 15, "overdue"),  // or stops reading.
+    ("", 35, "overdue"),                                   // It answers no test,
+    ("68 04 43", 15, "overdue"),                           // stalls partway through a frame,
+    (test_request.repeat(tests_to_block), 15, "overdue"),  // or stops reading.
     ("68 01", 0, "bad_frame"),
     (events(7, 2, 3), 0, "bad_frame"),
     (acknowledgment(2), 0, "bad_frame"),
@@ -44,7 +46,7 @@ test "a turbine's state says when and why its link closed, and its values are th
 }
 
 test "a turbine has hung up if it closes its link, even partway through a frame or a reply" {
-  text = each("", "68 04 43", test_request.repeat(unread_test_count))
+  text = each("", "68 04 43", test_request.repeat(tests_to_block))
   with_server(["-w", "1"], () => {
     open_link("a")
     expect report("a", 0, [event(7, 1)]) == acknowledgment(1)
@@ -73,7 +75,7 @@ test "a link's values are stale while its last acknowledgment waits for the turb
   with_server([], () => {
     var turbine = TimedTurbine()
     turbine.send_events(1)
-    turbine.send(test_request.repeat(65_536 / 6))  // The replies to these fill the connection.
+    turbine.send(test_request.repeat(tests_to_fill))
     wait(1s)
     turbine.send("68 01")
     wait(1s)

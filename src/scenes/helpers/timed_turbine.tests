@@ -3,7 +3,8 @@ import net
 import tasks
 import server/scenarios { set_disk_fault, wait }
 import /src/helpers { hex }
-import ./turbine { unread_test_count }
+import ./setup { turbine_port }
+import ./turbine { tests_to_block }
 import ./wire {
   acknowledgment, data, data_frames, events, interrogate_all, largest_event, spaced,
   start_confirmation, start_request, test_reply, test_request,
@@ -21,7 +22,7 @@ pub data TimedTurbine {
 
 // Starts data transfer, and acknowledges the server's first data frame.
 pub fn TimedTurbine.new() -> TimedTurbine {
-  :ok(socket) = Net.connect("127.0.0.1", 2404) else panic("it couldn't connect")
+  :ok(socket) = Net.connect("127.0.0.1", turbine_port) else panic("it couldn't connect")
   var turbine = TimedTurbine { socket, began: Clock.monotonic() }
   turbine.send(start_confirmation)
   turbine.listen_until(500ms)
@@ -77,7 +78,7 @@ pub fn TimedTurbine.send_to_slow_write(edit self, count: Size, write_time: Durat
 }
 
 // Leaves the server waiting for this turbine to read, until it next listens.
-pub fn TimedTurbine.block_server(self) { @send(test_request.repeat(unread_test_count)) }
+pub fn TimedTurbine.block_server(self) { @send(test_request.repeat(tests_to_block)) }
 
 pub fn TimedTurbine.forget_test_replies(edit self) {
   @heard.retain(((_, frame)) => frame != test_reply)

@@ -1,6 +1,7 @@
 // Plays turbines, each on a link that the test names.
 import server/scenarios { Checkpoint, checkpoint, connect_to, write_bytes, write_bytes_until }
 import /src/helpers { hex }
+import ./setup { turbine_port }
 import ./wire {
   acknowledgment, data, data_frames, interrogate_all, spaced, start_confirmation, start_request,
   test_reply, test_request,
@@ -41,13 +42,21 @@ pub fn expect_at(since: Checkpoint, seconds: Int, name: Str, expected: Str) {
   expect seconds * 1000 <= elapsed_ms <= seconds * 1000 + 155
 }
 
-// The replies to this many tests are more than the 64 KB that a scene's connection holds.
-pub const unread_test_count = 16_000
+// ## Not reading
+
+// A scene's connection holds this many unread bytes, and the server's sends then wait.
+const buffer_size = 65_536
+
+// The replies to this many tests, of six bytes each, leave it no room for another frame.
+pub const tests_to_fill = buffer_size / 6
+
+// The replies to this many leave the server waiting for the turbine to read.
+pub const tests_to_block = tests_to_fill * 3 / 2
 
 // ## Opening a link
 
 pub fn connect(name: Str) {
-  connect_to(name, 2404)
+  connect_to(name, turbine_port)
   expect send(name, "") == start_request
 }
 
