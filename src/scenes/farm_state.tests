@@ -1,11 +1,11 @@
 // The routes that show each point's last value, which is what the log says up to `as_of`.
 import tasks
-import server/scenarios { anonymous, close, kill, power_loss, start, wait }
+import server/scenarios { anonymous, power_loss, start, wait }
 import ./helpers/operator {
-  connected, entry_time, logged, operator, points_at, points_of, standing, turbines_at,
+  connected, entry_time, logged, operator, points_at, points_of, turbines_at,
 }
 import ./helpers/setup { with_server }
-import ./helpers/turbine { open_link, report, send }
+import ./helpers/turbine { open_link, report }
 import ./helpers/wire {
   acknowledgment, acknowledgments, data, event, float_at, interrogation, reading, restart,
 }
@@ -19,7 +19,7 @@ const at_nine = "00 00 00 09 66 01 1b"
 
 const at_eight = "00 00 00 08 66 01 1b"
 
-// The ticket's case 1.
+// Turbine 7 sets point 1 in entry 2, and point 100 in entries 1, 3 and 4.
 fn play_first_readings() {
   open_link("A")
   expect report("A", 0, [
@@ -46,7 +46,18 @@ test "a turbine's state has each point's last event, whatever that event's own t
   })
 }
 
-// Cases 1 and 2.
+test "a point takes the kind of its last event, from whichever link" {
+  with_server([], () => {
+    play_first_readings()
+    open_link("B")
+    expect report("B", 0, ["0b 01 03 00 07 00 64 00 00 4c 04 00"]) == ""
+    expect points_of(7) == ["1=true #2 fresh", "100=1100 #5 fresh"]
+    expect operator().get("/turbines/7/state").text_at("points.1.kind") == "scaled"
+  })
+}
+
+// Follows those with entries 5 to 9: a test, a negative entry, one that's cut short, the end of an
+// interrogation, and one from address 0.
 fn play_entries_that_set_nothing() {
   play_first_readings()
   wait(1s)
@@ -65,6 +76,42 @@ test "entries that don't count change no point, and only a turbine with an entry
     for turbine in [0, 8, 65_535, 65_543] {
       expect operator().get("/turbines/{turbine}/state").status() == 404
     }
+  })
+}
+
+// ## The whole farm
+
+test "the farm is empty until a turbine has an entry, and only an operator can see either route" {
+  with_server([], () => {
+    expect operator().get("/state").body == `{"as_of":0,"turbines":[]}`
+    play_first_readings()
+    for path in ["/state", "/turbines/7/state"] { expect anonymous().get(path).status() == 401 }
+  })
+}
+
+test "the farm shows each named point once, for each known turbine, whether or not it's connected" {
+  with_server([], () => {
+    play_entries_that_set_nothing()
+    open_link("B")
+    invalid = "0d 01 03 00 08 00 {float_at(100, 700.0, "80")}"
+    expect report("B", 0, [invalid]) == ""
+    expect report("B", 2, [reading(8, 100, 800.0)]) == "{acknowledgment(1)} closed"
+
+    both = "/state?points=100,1,100"
+    farm = operator().get(both)
+    expect farm.int_at("as_of") == 10 and turbines_at(both) == [7, 8] and connected() == [7]
+    expect farm.json_at("turbines.0.is_connected") == "true"
+    expect points_at(both, "turbines.0.points") == ["1=true #2 fresh", "100=0 #4 fresh"]
+    closed_at = farm.text_at("turbines.1.closed.at")
+    expect closed_at.size == "2027-01-06T09:30:15.250Z".size
+    expect farm.json_at("turbines.1")
+      == [
+        `{"turbine":8,"is_connected":false,"closed":{"at":"END","reason":"bad_frame"},`,
+        `"last_logged_at":"T10","points":[{"point":100,"kind":"float","value":700,`,
+        `"flags":["invalid"],"entry":10,"logged_at":"T10","is_stale":true}]}`,
+      ].join("")
+        .replace("END", closed_at)
+        .replace(`"T10"`, "\"{entry_time(10)}\"")
   })
 }
 
@@ -102,6 +149,20 @@ test "a turbine's points come in pages, from the lowest to the highest that ther
   })
 }
 
+test "a page of one, on either route, has `next` only if more remain" {
+  with_server([], () => {
+    open_link("a")
+    expect report("a", 0, [event(7, 1), restart(7), event(7, 100), event(8, 1)])
+      == data(1, 4, interrogation(7))
+    expect points_at("/turbines/7/state?limit=1") == ["1=true #1 stale"]
+    expect operator().get("/turbines/7/state?limit=1").int_at("next") == 1
+    expect points_at("/turbines/7/state?limit=1&after=1") == ["100=true #3 fresh"]
+    expect not operator().get("/turbines/7/state?limit=1&after=1").contains(`"next"`)
+    expect turbines_at("/state?limit=1") == [7]
+    expect operator().get("/state?limit=1").body.ends_with(`"points":[]}],"next":7}`)
+  })
+}
+
 fn numbers_to(end: Size) -> Text { List.filled_by(end, i => "{i}").join(",") }
 
 test "the farm comes in pages of 100 unless it's asked, and a bad value is refused" {
@@ -126,84 +187,21 @@ test "the farm comes in pages of 100 unless it's asked, and a bad value is refus
 
     expect points_at("/state?points=", "turbines.0.points") == []
     for query in [
-      "limit=1001", "after=65536", "after=-1", "after=", "points=-1", "points=1,", "points=1,,2",
-      "points=1.0", "points=99999999999999999999999",
+      "limit=0", "limit=1001", "after=65536", "after=-1", "after=", "points=-1", "points=1,",
+      "points=1,,2", "points=1.0", "points=99999999999999999999999",
     ] {
       expect operator().get("/state?{query}").status() == 400
     }
   })
 }
 
-test "the ticket's cases 1 to 7, in order" {
+test "a request for too many points, or for one that can't exist, is refused with the limits" {
   with_server([], () => {
-    expect operator().get("/state").body == `{"as_of":0,"turbines":[]}`
-    play_entries_that_set_nothing()
-
-    // 3
-    open_link("B")
-    invalid = "0d 01 03 00 08 00 {float_at(100, 700.0, "80")}"
-    expect report("B", 0, [invalid]) == ""
-    expect report("B", 2, [reading(8, 100, 800.0)]) == "{acknowledgment(1)} closed"
-    both = "/state?points=100,1,100"
-    farm = operator().get(both)
-    expect farm.int_at("as_of") == 10 and turbines_at(both) == [7, 8] and connected() == [7]
-    expect farm.json_at("turbines.0.is_connected") == "true"
-    expect points_at(both, "turbines.0.points") == ["1=true #2 fresh", "100=0 #4 fresh"]
-    closed_at = farm.text_at("turbines.1.closed.at")
-    expect closed_at.size == "2027-01-06T09:30:15.250Z".size
-    expect farm.json_at("turbines.1")
-      == [
-        `{"turbine":8,"is_connected":false,"closed":{"at":"END","reason":"bad_frame"},`,
-        `"last_logged_at":"T10","points":[{"point":100,"kind":"float","value":700,`,
-        `"flags":["invalid"],"entry":10,"logged_at":"T10","is_stale":true}]}`,
-      ].join("")
-        .replace("END", closed_at)
-        .replace(`"T10"`, "\"{entry_time(10)}\"")
-
-    // 4
-    open_link("C")
-    expect report("C", 0, ["0b 01 03 00 07 00 64 00 00 4c 04 00"]) == ""
-    close("A")
-    expect send("C", "") == data(1, 1, interrogation(7))
-    expect standing(7) == "connected" and points_of(7) == ["1=true #2 stale", "100=1100 #11 fresh"]
-    expect operator().get("/turbines/7/state").text_at("points.1.kind") == "scaled"
-
-    // 5
-    expect report("C", 1, [restart(7, "84")]) == ""
-    expect points_of(7) == ["1=true #2 stale", "100=1100 #11 fresh"]
-    expect report("C", 2, [restart(7)]) == data(2, 3, interrogation(7))
-    expect points_of(7) == ["1=true #2 stale", "100=1100 #11 stale"]
-    expect send("C", data(3, 3, "01 01 03 00 07 00 01 00 00 00")) == ""
-    expect points_of(7) == ["1=false #14 fresh", "100=1100 #11 stale"]
-
-    // 6
-    expect points_at("/turbines/7/state?limit=1") == ["1=false #14 fresh"]
-    expect operator().get("/turbines/7/state?limit=1").int_at("next") == 1
-    expect points_at("/turbines/7/state?limit=1&after=1") == ["100=1100 #11 stale"]
-    expect not operator().get("/turbines/7/state?limit=1&after=1").contains(`"next"`)
-    expect turbines_at("/state?limit=1") == [7]
-    expect operator().get("/state?limit=1").body.ends_with(`"points":[]}],"next":7}`)
-    for query in ["limit=0", "points=x", "points=16777216", "points={numbers_to(21)}"] {
-      expect operator().get("/state?{query}").status() == 400
+    for points in ["x", "16777216", "{numbers_to(21)}"] {
+      reply = operator().get("/state?points={points}")
+      expect reply.status() == 400
+      expect reply.contains("points must be up to 20 numbers from 0 to 16777215, with commas")
     }
-
-    for path in ["/state", "/turbines/7/state"] { expect anonymous().get(path).status() == 401 }
-
-    // 7
-    expect send("C", "", 10s) == acknowledgment(4)
-    kill()
-    start([])
-    expect operator().get(both).int_at("as_of") == 14
-    expect points_at(both, "turbines.0.points") == ["1=false #14 stale", "100=1100 #11 stale"]
-    expect points_at(both, "turbines.1.points") == ["100=700 #10 stale"]
-    expect standing(7) == "not seen" and standing(8) == "not seen"
-
-    open_link("D")
-    expect report("D", 0, [reading(8, 100, 650.0)]) == ""
-    wait(34s)
-    expect standing(8) == "connected" and points_of(8) == ["100=650 #15 fresh"]
-    wait(1s)
-    expect standing(8) == "overdue" and points_of(8) == ["100=650 #15 stale"]
   })
 }
 

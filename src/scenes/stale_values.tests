@@ -1,16 +1,16 @@
 // A value is stale once its link has closed or its turbine has restarted, and the state says why
 // the link closed.
 import time
-import server/scenarios { checkpoint, close, power_loss, set_disk_fault, start, wait }
-import ./helpers/operator { operator, points_of, standing }
+import server/scenarios { checkpoint, close, kill, power_loss, set_disk_fault, start, wait }
+import ./helpers/operator { operator, points_at, points_of, standing }
 import ./helpers/setup { with_server }
 import ./helpers/timed_turbine { TimedTurbine }
 import ./helpers/turbine {
   open_link, report, send, send_without_reading, tests_to_block, tests_to_fill,
 }
 import ./helpers/wire {
-  acknowledgment, data, event, event_from_each, events, interrogation, restart, start_request,
-  test_request,
+  acknowledgment, data, event, event_from_each, events, interrogation, reading, restart,
+  start_request, test_request,
 }
 
 with scenarios
@@ -42,6 +42,17 @@ test "a turbine's state says when and why its link closed, and its values are th
     expect standing(7) == reason and points_of(7) == ["1=true #1 stale"]
     at = time.parse(operator().get("/turbines/7/state").text_at("closed.at")) else panic("no time")
     expect seconds * 1000 <= at.ms() - since.at <= seconds * 1000 + 500
+  })
+}
+
+test "when one of a turbine's links closes, only the values that it carried are stale" {
+  with_server([], () => {
+    for name in ["old", "new"] { open_link(name) }
+    expect report("old", 0, [event(7, 1), reading(7, 100, 1500.5)]) == ""
+    expect report("new", 0, [reading(7, 100, 1100.0)]) == ""
+    close("old")
+    expect send("new", "") == data(1, 1, interrogation(7))
+    expect standing(7) == "connected" and points_of(7) == ["1=true #1 stale", "100=1100 #3 fresh"]
   })
 }
 
@@ -87,6 +98,21 @@ test "a link's values are stale while its last acknowledgment waits for the turb
 
 // ## When a turbine restarts
 
+test "a restart that isn't a test makes each value stale until it's reported again" {
+  with_server([], () => {
+    open_link("a")
+    expect report("a", 0, [event(7, 1), reading(7, 100, 1100.0)]) == ""
+    expect report("a", 2, [restart(7, "84")]) == ""
+    expect points_of(7) == ["1=true #1 fresh", "100=1100 #2 fresh"]
+
+    expect report("a", 3, [restart(7)]) == data(1, 4, interrogation(7))
+    expect points_of(7) == ["1=true #1 stale", "100=1100 #2 stale"]
+    expect send("a", data(4, 2, "01 01 03 00 07 00 01 00 00 00")) == ""
+    expect points_of(7) == ["1=false #5 fresh", "100=1100 #2 stale"]
+    expect send("a", "", 10s) == acknowledgment(5)
+  })
+}
+
 test "a restart makes only that turbine's earlier values stale, and it's asked on each of its links" {
   with_server([], () => {
     for name in ["old", "new", "other"] { open_link(name) }
@@ -125,5 +151,39 @@ test "a value from before the server restarted is stale, though a new link has i
     open_link("after")
     expect report("after", 0, [event(7, 2)]) == acknowledgment(1)
     expect points_of(7) == ["1=true #1 stale", "2=true #2 fresh"]
+  })
+}
+
+test "after a kill, every value is kept but stale, and no turbine has a closing" {
+  with_server([], () => {
+    for name in ["open", "closed"] { open_link(name) }
+    expect report("closed", 0, [reading(8, 100, 700.0)]) == ""
+    expect send("closed", "68 01") == "{acknowledgment(1)} closed"
+    expect report("open", 0, [reading(7, 100, 1100.0), restart(7), event(7, 1)])
+      == data(1, 3, interrogation(7))
+
+    kill()
+    start([])
+    both = "/state?points=100,1,100"
+    expect operator().get(both).int_at("as_of") == 4
+    expect points_at(both, "turbines.0.points") == ["1=true #4 stale", "100=1100 #2 stale"]
+    expect points_at(both, "turbines.1.points") == ["100=700 #1 stale"]
+    expect standing(7) == "not seen" and standing(8) == "not seen"
+  })
+}
+
+test "a value that's reported again after a kill is fresh until its new link closes" {
+  with_server([], () => {
+    open_link("before")
+    expect report("before", 0, [reading(8, 100, 700.0)]) == ""
+    kill()
+    start([])
+
+    open_link("after")
+    expect report("after", 0, [reading(8, 100, 650.0)]) == ""
+    wait(34s)
+    expect standing(8) == "connected" and points_of(8) == ["100=650 #2 fresh"]
+    wait(1s)
+    expect standing(8) == "overdue" and points_of(8) == ["100=650 #2 stale"]
   })
 }
