@@ -23,72 +23,56 @@ fn expect_dropped(name: Str) { expect send(name, "") == "{test_request} closed" 
 
 // ## Dead links
 
-test "the cases 1 to 6 of reconnecting, in order" {
+test "a dead link goes and its values become stale, while the new link carries on" {
   with_server(short_timers, () => {
-    // 1
-    open_link_with("A", [event(7, 1), reading(7, 100, 1500.5)])
-    open_link("B")
-    var since = checkpoint()
-    expect report("B", 0, [reading(7, 100, 1200.0)]) == ""
+    open_link_with("old", [event(7, 1), reading(7, 100, 1500.5)])
+    open_link("new")
+    since = checkpoint()
+    expect report("new", 0, [reading(7, 100, 1200.0)]) == ""
     wait_until(since, 3s)
     expect connected() == [7] and since.was_logged("closed: a test reply was overdue")
-    expect_dropped("A")
+    expect_dropped("old")
     expect operator().get("/turbines/7/state").int_at("as_of") == 3 and logged().size == 3
     expect standing(7) == "connected" and points_of(7) == ["1=true #1 stale", "100=1200 #3 fresh"]
-    expect send("B", "") == "{acknowledgment(1)} {data(1, 1, interrogation(7))}"
-    expect ask(7) == 202 and send("B", "") == data(2, 1, interrogation(7))
-    expect send("B", acknowledgment(3), 10s) == ""
 
-    // 2
-    open_link_with("C", [reading(8, 100, 1.0)])
-    for name in ["D", "E"] { open_link(name) }
-    since = checkpoint()
-    expect report("D", 0, [reading(8, 100, 2.0)]) == ""  // This takes half a second.
-    expect report("E", 0, [reading(8, 100, 3.0)]) == ""
-    wait_until(since, 3s)
-    expect connected() == [7, 8]
-    expect_dropped("C")
-    expect send("D", "")
-      == "{test_request} {acknowledgment(1)} {data(1, 1, interrogation(8))} closed"
-    expect send("E", acknowledgment(3))
-      == "{acknowledgment(1)} {data(1, 1, interrogation(8))} {data(2, 1, interrogation(8))}"
-
-    // 3
-    open_link_with("F", [reading(9, 100, 700.0)])
-    open_link("G")
-    since = checkpoint()
-    expect report("G", 0, [reading(9, 100, 1.0).trim_suffix(" 00")]) == ""
-    wait_until(since, 3s)
-    expect standing(9) == "connected" and points_of(9) == ["100=700 #7 stale"]
-    expect_dropped("F")
-    expect send("G", acknowledgment(2)) == "{acknowledgment(1)} {data(1, 1, interrogation(9))}"
-
-    // 4
-    open_link_with("H", [reading(10, 1, 1.0)])
-    open_link("J")
-    since = checkpoint()
-    expect send("J", data(0, 1, reading(10, 2, 2.0)), 10ms) == ""
-    close("J")
-    wait_until(since, 3s)
-    expect standing(10) == "overdue" and points_of(10) == ["1=1 #9 stale", "2=2 #10 stale"]
-    expect send("H", "") == "{test_request} {data(1, 1, interrogation(10))} closed"
-
-    // 5
-    no_turbines = [reading(0, 1, 1.0), reading(65_535, 1, 1.0)]
-    open_link_with("K", [reading(11, 1, 1.0)] + no_turbines)
-    open_link_with("L", [reading(12, 1, 1.0)] + no_turbines)
-    expect send("K", "", 10s) == "" and send("L", "") == "" and points_of(11) == ["1=1 #11 fresh"]
-
-    // 6
-    open_link("M")
-    open_link_with("N", [reading(13, 1, 1.0)])
-    expect report("M", 0, [reading(13, 1, 2.0)]) == test_request and send("M", test_reply) == ""
-    expect send("N", "", 10s) == "" and send("M", "") == acknowledgment(1)
-    expect connected() == [7, 8, 9, 11, 12, 13, 13]
+    expect send("new", "") == "{acknowledgment(1)} {data(1, 1, interrogation(7))}"
+    expect ask(7) == 202 and send("new", "") == data(2, 1, interrogation(7))
+    expect send("new", acknowledgment(3), 50s) == "" and connected() == [7]
   })
 }
 
-// The first is case 7.
+test "when a turbine reconnects twice in a row, both dead links go, and no other turbine's" {
+  with_server(short_timers, () => {
+    open_link_with("other", [event(7, 1)])
+    open_link_with("first", [reading(8, 100, 1.0)])
+    for name in ["second", "third"] { open_link(name) }
+    since = checkpoint()
+    expect report("second", 0, [reading(8, 100, 2.0)]) == ""  // This takes half a second.
+    expect report("third", 0, [reading(8, 100, 3.0)]) == ""
+    wait_until(since, 3s)
+    expect connected() == [7, 8]
+    expect_dropped("first")
+    expect send("second", "")
+      == "{test_request} {acknowledgment(1)} {data(1, 1, interrogation(8))} closed"
+    expect send("third", acknowledgment(3))
+      == "{acknowledgment(1)} {data(1, 1, interrogation(8))} {data(2, 1, interrogation(8))}"
+    expect send("third", "", 40s) == "" and connected() == [7, 8]
+  })
+}
+
+test "a dead link goes even if the new link hangs up at once" {
+  with_server(short_timers, () => {
+    open_link_with("old", [reading(7, 1, 1.0)])
+    open_link("new")
+    since = checkpoint()
+    expect send("new", data(0, 1, reading(7, 2, 2.0)), 10ms) == ""
+    close("new")
+    wait_until(since, 3s)
+    expect standing(7) == "overdue" and points_of(7) == ["1=1 #1 stale", "2=2 #2 stale"]
+    expect send("old", "") == "{test_request} {data(1, 1, interrogation(7))} closed"
+  })
+}
+
 test "a dead link is gone t1 after its turbine's first entry of any sort on a new one" {
   sim.set_max_delay(0ms)  // So the entry is logged as it's sent.
   asdu =
@@ -221,6 +205,40 @@ test "an old link's test doesn't wait for its backlog, and a reply behind that c
 }
 
 // ## What counts as reconnecting
+
+test "an entry that can't be decoded is a reconnection, though it sets no point" {
+  with_server(short_timers, () => {
+    open_link_with("old", [reading(7, 100, 700.0)])
+    open_link("new")
+    since = checkpoint()
+    expect report("new", 0, [reading(7, 100, 1.0).trim_suffix(" 00")]) == ""
+    wait_until(since, 3s)
+    expect standing(7) == "connected" and points_of(7) == ["100=700 #1 stale"]
+    expect_dropped("old")
+    expect send("new", acknowledgment(2)) == "{acknowledgment(1)} {data(1, 1, interrogation(7))}"
+    expect send("new", "", 40s) == "" and connected() == [7]
+  })
+}
+
+test "links that share only the addresses 0 and 65,535 aren't tested" {
+  with_server(short_timers, () => {
+    no_turbines = [reading(0, 1, 1.0), reading(65_535, 1, 1.0)]
+    open_link_with("a", [reading(7, 1, 1.0)] + no_turbines)
+    open_link_with("b", [reading(8, 1, 1.0)] + no_turbines)
+    expect send("a", "", 10s) == "" and send("b", "") == "" and points_of(7) == ["1=1 #1 fresh"]
+    expect connected() == [7, 8]
+  })
+}
+
+test "the old link is the one that opened earlier, and both stay open once it answers" {
+  with_server(short_timers, () => {
+    open_link("old")
+    open_link_with("new", [reading(7, 1, 1.0)])
+    expect report("old", 0, [reading(7, 1, 2.0)]) == test_request and send("old", test_reply) == ""
+    expect send("new", "", 10s) == "" and send("old", "") == acknowledgment(1)
+    expect connected() == [7, 7]
+  })
+}
 
 test "a turbine that's one too many for its new link has still reconnected" {
   with_server(["-w", "1025", "--t1", "2s", "--t2", "1s"], () => {
