@@ -2,9 +2,10 @@
 // subject.
 import tasks
 import server/scenarios { checkpoint, run_command, send_sigterm, set_disk_fault, wait }
-import ./scenes/helpers/setup { address_flags, before_start, with_server }
+import ./scenes/helpers/operator { logged }
+import ./scenes/helpers/setup { address_flags, before_start, turbine_port, with_server }
 import ./scenes/helpers/turbine { open_link, send }
-import ./scenes/helpers/wire { acknowledgment, events }
+import ./scenes/helpers/wire { acknowledgment, event, events }
 
 with scenarios
 
@@ -15,6 +16,18 @@ test "windows and timers that make no sense are refused" {
   before_start(() => {
     result = run_command("{address_flags} {flags}")
     expect result.exit_code == 2 and result.stderr.contains("must")
+  })
+}
+
+test "a second server can't take the first one's port or folder, and the first carries on" {
+  with_server(["-w", "1"], () => {
+    open_link("a")
+    same_port = "--listen 127.0.0.1:{turbine_port} --http 127.0.0.1:8091 --data other"
+    expect run_command(same_port).exit_code == 1
+    same_folder = "--listen 127.0.0.1:2405 --http 127.0.0.1:8092 --data data"
+    expect run_command(same_folder).exit_code != 0
+
+    expect send("a", events(7, 0, 1)) == acknowledgment(1) and logged() == [event(7, 0)]
   })
 }
 

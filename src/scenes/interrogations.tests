@@ -1,10 +1,12 @@
 // An operator asks a turbine for its state, within its link's send window.
 import tasks
 import server/scenarios { anonymous, close, wait }
-import ./helpers/operator { ask, connected, logged_from, operator }
-import ./helpers/setup { with_server }
-import ./helpers/turbine { open_link, report, send }
-import ./helpers/wire { acknowledgment, data, event, event_from_each, events, interrogation }
+import ./helpers/operator { ask, connected, logged_from, operator, points_of, standing }
+import ./helpers/setup { short_timers, with_server }
+import ./helpers/turbine { open_link, open_link_with, report, send }
+import ./helpers/wire {
+  acknowledgment, data, event, event_from_each, events, interrogation, reading,
+}
 
 with scenarios
 
@@ -29,6 +31,22 @@ test "an operator's request goes to that turbine alone, and its answer is logged
     expect List.filled_by(3, i => page.text_at("entries.{i}.cause"))
       == ["confirmed", "interrogated", "finished"]
     expect page.json_at("entries.1.events") == `[{"point":100,"value":1500.5,"flags":[]}]`
+  })
+}
+
+test "a turbine that refuses an interrogation keeps its link and its values, and isn't asked again" {
+  with_server(short_timers, () => {
+    open_link_with("a", [reading(7, 100, 1500.0)])
+    reply = operator().post("/turbines/7/interrogation", "")
+    expect reply.status() == 202 and reply.int_at("after") == 1
+    expect send("a", "") == data(1, 1, interrogation(7))
+
+    expect send("a", data(1, 2, "64 01 47 00 07 00 00 00 00 14"), 1h) == acknowledgment(2)
+    page = operator().get("/events?after=1")
+    expect page.int_at("entries.0.id") == 2
+    expect page.contains(`"kind":"interrogation","cause":"confirmed","is_negative":true`)
+    expect send("a", "", 5s) == ""
+    expect standing(7) == "connected" and points_of(7) == ["100=1500 #1 fresh"]
   })
 }
 

@@ -1,7 +1,7 @@
 // A link may have brought a late value, so when it closes, its turbines are interrogated on their
 // other links.
 import server/scenarios { checkpoint, close, send_sigterm, set_disk_fault, wait }
-import ./helpers/operator { ask, connected, logged, points_of }
+import ./helpers/operator { ask, connected, logged, points_of, standing }
 import ./helpers/racers { Racer, ShortMs, has_overlapped, race }
 import ./helpers/setup { short_timers, wait_until, with_server }
 import ./helpers/timed_turbine { TimedTurbine }
@@ -37,6 +37,20 @@ test "a late value from an old link is replaced once that link closes and the tu
     expect send("B", data(2, 3, stopped), 1h) == acknowledgment(3) and send("B", "", 10s) == ""
     expect points_of(8) == ["1=0 #5 fresh"]
     expect logged() == [before, restart(8), stopped, late, stopped]
+  })
+}
+
+test "when the newer of two links hangs up, its value is stale until the older one answers" {
+  with_server(short_timers, () => {
+    for name in ["old", "new"] { open_link_with(name, [reading(7, 100, 1.0)]) }
+    expect send("old", test_reply) == test_request
+    expect report("new", 1, [reading(7, 100, 5.0)]) == ""
+    close("new")
+
+    expect send("old", "") == data(1, 1, interrogation(7))
+    expect standing(7) == "connected" and points_of(7) == ["100=5 #3 stale"]
+    expect send("old", data(1, 2, reading(7, 100, 6.0, "14")), 1h) == acknowledgment(2)
+    expect send("old", "", 10s) == "" and points_of(7) == ["100=6 #4 fresh"]
   })
 }
 
@@ -89,6 +103,29 @@ test "a closing's request waits for the send window, and merges with an operator
     expect send("new", "") == "" and ask(7) == 202
     expect send("new", acknowledgment(2)) == data(2, 1, interrogation(7))
     expect send("new", acknowledgment(3), 10s) == ""
+  })
+}
+
+test "a closing's requests go out a window at a time, and no later link gets those that are left" {
+  turbines = [21, 22, 23]
+  with_server(["-k", "1", "-w", "3", "--t3", "60s"], () => {
+    for name in ["G", "H"] {
+      open_link(name)
+      expect report(name, 0, event_from_each(21, 3)) == acknowledgment(3)
+    }
+
+    expect send("G", test_reply) == test_request
+    close("G")
+    heard = send("H", "")
+    first = turbines.first_where(it => heard == data(1, 3, interrogation(it)))
+    expect first is not none and send("H", "", 10s) == ""
+    next = send("H", acknowledgment(2))
+    expect turbines.any(it => it != first and next == data(2, 3, interrogation(it)))
+    close("H")
+
+    open_link("J")
+    expect report("J", 0, event_from_each(21, 3)) == acknowledgment(3)
+    expect send("J", "", 30s) == "" and connected() == turbines
   })
 }
 

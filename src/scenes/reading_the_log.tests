@@ -1,9 +1,9 @@
 // What `GET /events` shows, and to whom.
 import server/scenarios { anonymous }
-import ./helpers/operator { operator }
+import ./helpers/operator { operator, points_of }
 import ./helpers/setup { with_server }
-import ./helpers/turbine { open_link, send }
-import ./helpers/wire { acknowledgment, data }
+import ./helpers/turbine { open_link, report, send }
+import ./helpers/wire { acknowledgment, data, reading }
 
 with scenarios
 
@@ -37,5 +37,55 @@ test "operators see events decoded, and an ASDU that can't be decoded is logged 
       `"kind":"126","cause":"41","is_negative":true,"is_test":true,"asdu":"7e01e9000800aa"}],"next":2`
     )
     expect operator().get("/events?after=2").contains(`"is_test":false,"asdu":"0d0101000800640000"`)
+  })
+}
+
+// The numbers of the entries on a page of the log, and its `next`.
+fn page_at(query: Str) -> (List<Int>, Int) {
+  page = operator().get("/events?{query}")
+  ids = List.filled_by(page.int_at("entries.size"), i => page.int_at("entries.{i}.id"))
+  (ids, page.int_at("next"))
+}
+
+test "the log is read by any address and in pages, and a bad value is refused" {
+  with_server([], () => {
+    open_link("a")
+    expect report("a", 0, [7, 0, 65_535, 7].map(address => reading(address, 100, 1.0))) == ""
+    expect page_at("turbine=0") == ([2], 2)
+    expect page_at("turbine=65535") == ([3], 3)
+    expect page_at("turbine=7&after=1&limit=1") == ([4], 4)
+    expect page_at("turbine=8&after=1") == ([], 1)
+    expect page_at("after=99") == ([], 99)
+    for query in ["limit=0", "after=-1", "turbine=65536"] {
+      expect operator().get("/events?{query}").status() == 400
+    }
+  })
+}
+
+test "a cause is shown by its name or else its number, and none makes a float a restart" {
+  causes = [
+    (1, "periodic"),
+    (2, "background"),
+    (4, "initialized"),
+    (5, "requested"),
+    (6, "6"),
+    (11, "remote_command"),
+    (12, "local_command"),
+    (44, "unknown_type"),
+    (45, "unknown_cause"),
+    (46, "unknown_address"),
+    (47, "unknown_point"),
+    (63, "63"),
+  ]
+
+  with_server([], () => {
+    open_link("a")
+    floats = causes.map(((cause, _)) => reading(7, 100, F32(cause), cause.hex(2)))
+    expect report("a", 0, floats) == acknowledgment(8)
+    expect send("a", "", 10s) == acknowledgment(12) and send("a", "") == ""
+
+    page = operator().get("/events")
+    for i, (_, name) in causes { expect page.text_at("entries.{i}.cause") == name }
+    expect points_of(7) == ["100=63 #12 fresh"]
   })
 }

@@ -1,0 +1,28 @@
+// Orders of logging, listing and closing that are hard to reach through sockets.
+import system { FakeDisk }
+import server/saved_state
+import server/saved_state_disk
+import ./asdu { Asdu }
+
+with Fs, Disk, FileInfo, FileControl = FakeDisk.new()
+
+fn log_from_turbine_7(listing: Listing) -> EntryId {
+  event_log.append(listing.peer, listing.id, [Asdu { bytes: [1, 1, 3, 0, 7, 0, 1, 0, 0, 1] }])
+}
+
+test "a link that lists its turbine late is tested if any link that ended meanwhile was newer" {
+  with saved_state.Store = saved_state_disk.open_in(database, "data"), Directory = new() {
+    (oldest, middle, newest) = (add("a", 0), add("b", 0), add("c", 0))
+    oldest.add_turbines([7], log_from_turbine_7(oldest))
+    entry = log_from_turbine_7(middle)
+    newest.add_turbines([7], log_from_turbine_7(newest))
+
+    // The last to end is the older one.
+    newest.end(Ending { reason: :hung_up })
+    oldest.end(Ending { reason: :hung_up })
+    expect middle.take_requests() == Requests {}
+
+    middle.add_turbines([7], entry)
+    expect middle.take_requests() == Requests { interrogations: [7], has_test: true }
+  }
+}
