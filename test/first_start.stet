@@ -1,64 +1,19 @@
 // Starts the built server on a large log from before the farm's state was kept, and times what it
 // says. The test runner sets PROGRAM and PORT.
-//
-// Stet warns that this file's saved types aren't recorded. Leave them so, since `stet accept` would
-// add them to the server's own history in saved/.
 import exec
 import net
 import settings
-import server/rules
-import server/saved_state
-import server/saved_state_disk
-import server/store
 import /src/asdu { Asdu }
-import /src/event_log { Entry }
+import ./old_log
 
 const entry_count = 600_000
 const token = "0123456789abcdef0123456789abcdef"
-
-data OldIndexes { turbine: store.Index<u16> }
-
-OldIndexes is store.Indexes<Size, Entry> {
-  fn add_keys(edit self, _id: Size, entry: Entry) { @turbine.add(entry.asdu.address()) }
-}
-
-// This is all that the store held then.
-type OldState {
-  entries: store.Table<Size, Entry, store.OnDisk, OldIndexes> = store.Table(),
-  last_id: Size = 0,
-}
-
-OldState is store.Tables
-
-OldState is saved_state.Stored {
-  fn rules(_before: OldState, _after: OldState, edit _tx: saved_state.Tx) {}
-}
 
 // 48 floats from turbine 7.
 fn floats() -> Asdu {
   var bytes: List<u8> = [13, 0x80 | 48, 3, 0, 7, 0, 0, 0, 0]
   for _ in 0..48 { bytes.extend([0, 0x90, 0xbb, 0x44, 0]) }
   Asdu { bytes }
-}
-
-fn write_old_log() {
-  database = saved_state.Database<OldState>.new()
-  with saved_state.Store = saved_state_disk.open_in(database, "data") {
-    saved_state_disk.run_engine(
-      () => for _ in 0..entry_count / 1_000 {
-        database.change(
-          rules.no_caller(),
-          (state, tx) => for _ in 0..1_000 {
-            state.last_id += 1
-            entry = Entry { logged_at: tx.now, peer: "10.0.0.1", asdu: floats() }
-            state.entries.insert(state.last_id, entry)
-          },
-        )
-      }
-    )
-
-    saved_state_disk.close_engine()
-  }
 }
 
 // Starts the server and stops it again. Returns its standard error up to when it listened, with the
@@ -95,7 +50,7 @@ fn start(as_of: Size) -> List<(Duration, Text)> {
 }
 
 fn main() {
-  write_old_log()
+  old_log.write_repeatedly(List.filled(1_000, floats()), times: entry_count / 1_000)
   lines = start(entry_count)
   for (at, line) in lines { Console.print("{at}: {line}") }
   if lines.any(((_, line)) => line.contains("slower")) { panic("it worked a slower way") }

@@ -1,14 +1,10 @@
 // The first start on a log from before the farm's state was kept.
 import tasks
-import server/rules
-import server/saved_state
-import server/saved_state_disk
 import server/scenarios { Checkpoint, checkpoint, run_command, set_disk_fault, start }
-import server/store
 import /src/asdu { Asdu }
-import /src/event_log
 import /src/helpers { hex }
 import /src/main
+import /test/old_log
 import ./helpers/operator { entry_time, logged, operator, points_of, turbines_at }
 import ./helpers/setup { before_start, settings_with }
 import ./helpers/turbine { open_link, report }
@@ -16,21 +12,8 @@ import ./helpers/wire { acknowledgment, reading, restart }
 
 with scenarios
 
-// This is all that the store held then.
-type OldState {
-  entries: store.Table<Size, event_log.Entry, store.OnDisk> = store.Table(),
-  last_id: Size = 0,
-}
-
-OldState is store.Tables
-
-OldState is saved_state.Stored {
-  fn rules(_before: OldState, _after: OldState, edit _tx: saved_state.Tx) {}
-}
-
 // Writes five entries, and then this many that each say they have 127 events.
 fn write_old_log(padding: Size) {
-  old_database = saved_state.Database<OldState>.new()
   var asdus: List<Text> = [
     reading(7, 1, 1.0),
     reading(8, 1, 2.0),
@@ -39,20 +22,7 @@ fn write_old_log(padding: Size) {
     reading(7, 1, 5.0, "83"),
   ]
   asdus.grow_by(padding, "7e ff 03 00 07 00")
-  with saved_state.Store = saved_state_disk.open_in(old_database, "data") {
-    old_database.change(
-      rules.no_caller(),
-      (state, tx) => for text in asdus {
-        state.last_id += 1
-        asdu = Asdu { bytes: hex(text) }
-        state.entries.insert(state.last_id, event_log.Entry {
-          logged_at: tx.now,
-          peer: "10.0.0.1",
-          asdu,
-        })
-      },
-    )
-  }
+  old_log.write(asdus.map(text => Asdu { bytes: hex(text) }))
 }
 
 fn either_build() -> u8 {
