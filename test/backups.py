@@ -9,7 +9,7 @@ import time
 from contextlib import chdir, contextmanager, suppress
 from pathlib import Path
 
-from run import HTTP_PORT, TOKEN, TURBINE_PORT, Link, Operator, most_points, reading
+from harness import HTTP_PORT, TOKEN, TURBINE_PORT, Link, Operator, most_points, reading, run
 
 README = (Path(__file__).resolve().parent.parent / "README.md").read_text()
 
@@ -190,9 +190,8 @@ def a_damaged_table_file_shows_as_described_and_a_restore_mends_it():
     ])
 
 
-for check in [a_restore_goes_back_to_the_last_backup,
-              a_damaged_journal_shows_as_described_and_a_restore_mends_it,
-              a_damaged_table_file_shows_as_described_and_a_restore_mends_it]:
-    began = time.monotonic()
-    check()
-    print(f"{check.__name__}: {time.monotonic() - began:.1f} s")
+run(
+    a_restore_goes_back_to_the_last_backup,
+    a_damaged_journal_shows_as_described_and_a_restore_mends_it,
+    a_damaged_table_file_shows_as_described_and_a_restore_mends_it,
+)
