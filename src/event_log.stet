@@ -115,6 +115,7 @@ pub fn catch_up() {
   })
 }
 
+// Whether every entry has been applied to the farm.
 fn State.is_caught_up(self) -> Bool { @farm.as_of == @last_id }
 
 // The links that carried these entries are long closed.

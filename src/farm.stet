@@ -22,8 +22,8 @@ pub fn Reading.is_stale(self, turbine: Turbine, status: Status) -> Bool {
   // A value is fresh exactly when the link that carried it is open, and no restart has come since.
   claim result
     == not (@link is some(id)
-      and status.open_links.get(id) is some(opened_at)
-      and opened_at < @entry
+      and status.open_links.get(id) is some(opened_after)
+      and opened_after < @entry
       and turbine.restart <= @entry)
 
   link = @link else return true

@@ -187,21 +187,23 @@ pub fn Link.close(edit self) { @phase = :closing }
 // ## Sending
 
 // If the same request is still waiting to be sent, its answer will do for both.
-pub fn Link.interrogate(edit self, turbine: Address) { @interrogations.push_unique(turbine) }
+pub fn Link.queue_interrogation(edit self, turbine: Address) {
+  @interrogations.push_unique(turbine)
+}
 
-pub fn Link.interrogate_each(edit self, turbines: [Address]) {
+pub fn Link.queue_interrogations(edit self, turbines: [Address]) {
   claim @incoming == old @incoming
 
-  for turbine in turbines { @interrogate(turbine) }
+  for turbine in turbines { @queue_interrogation(turbine) }
 }
 
 // Tests the link without waiting for t3. A test that's already waiting keeps its deadline, but
 // won't do for this one, since its reply may have been sent before now.
 pub fn Link.request_test(edit self) { @is_test_requested = true }
 
-// Returns the next frame that's due, and counts it as sent. `is_caught_up` says that no input is
-// waiting in the socket, where there might be a frame that restarts t3.
-pub fn Link.next_frame(edit self, now: MonotonicTime, is_caught_up: Bool) -> Frame? {
+// Returns the next frame that's due, and counts it as sent. Unless the socket is empty, it might
+// have a frame that restarts t3.
+pub fn Link.next_frame(edit self, now: MonotonicTime, is_socket_empty: Bool) -> Frame? {
   // A data frame is sent only if the send window has room, and takes the next number.
   claim if result is some(:data(number, _, _)) {
     old @outgoing.sent_at.size < @settings.send_window
@@ -235,10 +237,10 @@ pub fn Link.next_frame(edit self, now: MonotonicTime, is_caught_up: Bool) -> Fra
 
   // A link is tested once it's known to have been quiet for t3, and no sooner unless it's asked.
   claim if result is some(:control(:test_request)) {
-    old @is_test_requested or (is_caught_up and (old self).needs_test(now))
+    old @is_test_requested or (is_socket_empty and (old self).needs_test(now))
   }
 
-  claim if result is none and is_caught_up and @phase is not :closing { not @needs_test(now) }
+  claim if result is none and is_socket_empty and @phase is not :closing { not @needs_test(now) }
 
   // A request is met by one test, which waits for nothing but an earlier test's reply.
   claim @is_test_requested
@@ -269,7 +271,7 @@ pub fn Link.next_frame(edit self, now: MonotonicTime, is_caught_up: Bool) -> Fra
     return :control(:test_reply)
   }
 
-  if @test_time() is some(due) and (@is_test_requested or (is_caught_up and now >= due)) {
+  if @test_time() is some(due) and (@is_test_requested or (is_socket_empty and now >= due)) {
     @test_sent_at = now
     @is_test_requested = false
     return :control(:test_request)

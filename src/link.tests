@@ -41,7 +41,7 @@ fn Trial.new(send_window: WindowSize, receive_window: WindowSize) -> Trial {
   }
 
   var link = Link(settings, now)
-  expect link.next_frame(now, is_caught_up: true) == :control(:start)
+  expect link.next_frame(now, is_socket_empty: true) == :control(:start)
   link.receive(:control(:start_confirmed), Arrival { earliest: now, latest: now }) catch _ {
     panic("it didn't start")
   }
@@ -55,7 +55,7 @@ fn Trial.take_step(edit self, step: Step) {
   match step {
     :send_event => @send_event()
     :log => @log()
-    :ask(turbine) => @link.interrogate(turbine)
+    :ask(turbine) => @link.queue_interrogation(turbine)
     :acknowledge(count) => {
       @request_times.remove_range(0, min(Int(count), @request_times.size))
       @send(:acknowledgment(@expects()))
@@ -124,7 +124,7 @@ fn Trial.pass_time(edit self, time: Duration) {
 }
 
 fn Trial.read_frames(edit self) {
-  while @link.next_frame(@now, is_caught_up: true) is some(frame) {
+  while @link.next_frame(@now, is_socket_empty: true) is some(frame) {
     match frame {
       :data(number, expects, _) => {
         expect number == @requests_received % 32_768
@@ -184,7 +184,7 @@ test "a test that's requested waits for neither unread input nor room in the sen
   var trial = Trial(1, 8)
   expect trial.link.outgoing.is_full()
   trial.link.request_test()
-  expect trial.link.next_frame(trial.now, is_caught_up: false) == :control(:test_request)
+  expect trial.link.next_frame(trial.now, is_socket_empty: false) == :control(:test_request)
 }
 
 // ## Looking ahead

@@ -13,7 +13,7 @@ import ./farm_routes
 pub fn add_routes(edit router: http.Router<Text>) {
   router.read("GET /events", list_events)
   router.read("GET /turbines", list_turbines)
-  router.write("POST /turbines/:turbine/interrogation", interrogate)
+  router.write("POST /turbines/:turbine/interrogation", post_interrogation)
   router.read("GET /turbines/:turbine/state", farm_routes.show_turbine)
   router.read("GET /state", farm_routes.show_farm)
 }
@@ -29,7 +29,7 @@ fn list_turbines(_: SignedIn<Text>) -> TurbineList {
 // The turbine's answer will be in the log after this entry.
 data Requested is Json { after: EntryId }
 
-fn interrogate(_: SignedIn<Text>, turbine: Address) -> Accepted<Requested> {
+fn post_interrogation(_: SignedIn<Text>, turbine: Address) -> Accepted<Requested> {
   after = database.state().last_id
   if not directory.request_interrogation(turbine) {
     fail error.not_found("that turbine isn't connected")

@@ -197,7 +197,7 @@ fn do_what_is_due(edit connection: Connection, edit link: Link, listing: Listing
   if listener.is_draining() { fail listener.EndReason.draining }
 
   requests = listing.take_requests()
-  link.interrogate_each(requests.interrogations)
+  link.queue_interrogations(requests.interrogations)
   if requests.has_test { link.request_test() }
   send_due_frames(edit connection, edit link)
 }
