@@ -4,7 +4,7 @@ import time
 import ./asdu { Asdu }
 
 const point_size = 3
-const max_point = 0xff_ffff
+pub const max_point = 0xff_ffff
 const time_size = 7
 
 // The standard calls this the information object address.

@@ -8,21 +8,14 @@ import ./directory { Closed, Status }
 import ./event_log { EntryId, database }
 import ./events { Flag, Object, Point, Value }
 import ./farm { Reading, Turbine }
-import ./operators { PageSize }
+import ./paging { PageSize, cut_page, default_page_size }
 
 // What the log says about a turbine, up to a reply's `as_of`.
 data Logged { turbine: Address, last_logged_at: Moment, readings: List<(Point, Reading)> }
 
-// A read asks for one row more than its page holds. This drops that row, and returns `next`.
-fn cut_page<T, K: Owned>(edit rows: List<T>, limit: PageSize, key: fn(T) -> K) -> K? {
-  if rows.size <= limit { return none }
-  rows.truncate(limit)
-  key(rows[limit - 1])
-}
-
 // ## One turbine
 
-pub data TurbineQuery { after: Point?, limit: PageSize = 100 }
+pub data TurbineQuery { after: Point?, limit: PageSize = default_page_size }
 pub TurbineQuery is http.Query { null_is_none = false }
 
 pub data TurbinePage is Json { as_of: EntryId, turbine: Flat<TurbineView>, next: Point? }
@@ -48,14 +41,15 @@ pub fn show_turbine(
 const max_named_points = 20
 
 // `points` is a list, as in "1,100".
-pub data FarmQuery { points: Text = "", after: Address?, limit: PageSize = 100 }
+pub data FarmQuery { points: Text = "", after: Address?, limit: PageSize = default_page_size }
 pub FarmQuery is http.Query { null_is_none = false }
 
 pub data FarmPage is Json { as_of: EntryId, turbines: List<TurbineView>, next: Address? }
 
 pub fn show_farm(_: SignedIn<Text>, request: http.Request, query: FarmQuery) -> FarmPage {
-  points = parse_points(query.points)
-    else fail error.bad_request("points must be up to 20 numbers from 0 to 16777215, with commas")
+  points = parse_points(query.points) else fail error.bad_request(
+    "points must be up to {max_named_points} numbers from 0 to {events.max_point}, with commas"
+  )
 
   (as_of, logged, next) = database.read(request, state => {
     var known = state.farm.turbines.all().after(query.after).limit(query.limit + 1).to_list()

@@ -9,6 +9,7 @@ import ./directory { Connected }
 import ./event_log { Entry, EntryId, database }
 import ./events { Event }
 import ./farm_routes
+import ./paging { PageSize, default_page_size }
 
 pub fn add_routes(edit router: http.Router<Text>) {
   router.read("GET /events", list_events)
@@ -40,9 +41,11 @@ fn post_interrogation(_: SignedIn<Text>, turbine: Address) -> Accepted<Requested
 
 // ## The log
 
-pub type PageSize = Int where 1 <= it <= 1_000
-
-data EventQuery is http.Query { after: EntryId = 0, turbine: Address?, limit: PageSize = 100 }
+data EventQuery is http.Query {
+  after: EntryId = 0,
+  turbine: Address?,
+  limit: PageSize = default_page_size,
+}
 
 data EntryView is Json {
   id: EntryId,
