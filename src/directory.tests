@@ -1,4 +1,4 @@
-// Orders of logging, listing and closing that are hard to reach through sockets.
+// Cases of logging, listing and closing that are hard to reach through sockets.
 import system { FakeDisk }
 import server/saved_state
 import server/saved_state_disk
@@ -24,5 +24,17 @@ test "a link that lists its turbine late is tested if any link that ended meanwh
 
     middle.add_turbines([7], entry)
     expect middle.take_requests() == Requests { interrogations: [7], has_test: true }
+  }
+}
+
+test "a link that's dropped without being ended has hung up, and its turbine is asked on another" {
+  with saved_state.Store = saved_state_disk.open_in(database, "data"), Directory = new() {
+    (dropped, stays) = (add("a", 0), add("b", 0))
+    dropped.add_turbines([7, 8], log_from_turbine_7(dropped))
+    stays.add_turbines([7], log_from_turbine_7(stays))
+
+    _ = take dropped
+    expect stays.take_requests() == Requests { interrogations: [7] }
+    expect statuses([8]).get(8)?.closed?.reason == :hung_up
   }
 }
