@@ -71,7 +71,8 @@ pub fn add(peer: Str, opened_after: EntryId) -> Listing {
   Listing { id, peer }
 }
 
-// Lists the turbines of a write that has been logged, and whose last entry is `entry`.
+// Lists the turbines of a write that has been logged, and whose last entry is `entry`. If they
+// would be too many, it fails and lists none of them.
 pub fn Listing.add_turbines(self, addresses: [Address], entry: EntryId) fails TooManyTurbines {
   id = @id
   added = shared_state.read(Directory, state => {
@@ -82,18 +83,22 @@ pub fn Listing.add_turbines(self, addresses: [Address], entry: EntryId) fails To
 
   if added.is_empty() { return }
 
-  // This is a change of its own, since a turbine that's one too many has still reconnected.
-  shared_state.change(
-    Directory,
-    (state, tx) => state.request_tests_of_old_links(edit tx, id, added, entry),
-  )
-  shared_state.change(Directory, (state, _) => {
-    missed = added.filter(turbine => state.departure_since(turbine, entry) is not none)
-    edit link = state.links.at_to_edit(id)
-    link.turbines.extend(added)
-    link.ask_about(missed)  // It would have been asked then, had it listed them.
-    if link.turbines.size > max_turbines_per_link { fail TooManyTurbines { unlisted: added } }
+  is_listed = shared_state.change(Directory, (state, tx) => {
+    // This comes first, since a turbine that's one too many has still reconnected.
+    state.request_tests_of_old_links(edit tx, id, added, entry)
+    if not state.links.at(id).has_room_for(added) { return false }
+
+    state.links.at_to_edit(id).turbines.extend(added)
+    state.request_missed_interrogations(id, added, entry)
+    true
   })
+
+  if not is_listed { fail TooManyTurbines { unlisted: added } }
+}
+
+// `added` has none that it already lists, but may have repeats.
+fn OpenLink.has_room_for(self, added: [Address]) -> Bool {
+  @turbines.size + Set.of(added).size <= max_turbines_per_link
 }
 
 // ## For operators

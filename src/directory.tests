@@ -38,3 +38,18 @@ test "a link that's dropped without being ended has hung up, and its turbine is 
     expect statuses([8]).get(8)?.closed?.reason == :hung_up
   }
 }
+
+test "a turbine that's repeated counts once, and a write with too many lists none of them" {
+  with saved_state.Store = saved_state_disk.open_in(database, "data"), Directory = new() {
+    gateway = add("a", 0)
+    gateway.add_turbines(List.filled_by(1_023, i => u16(i + 1)), 1)
+    expect gateway.add_turbines([2_000, 2_001], 2) fails TooManyTurbines {
+      unlisted: [2_000, 2_001],
+    }
+
+    expect connected_turbines().size == 1_023
+
+    gateway.add_turbines([1, 2_000, 2_000], 3)
+    expect connected_turbines().size == 1_024
+  }
+}

@@ -50,6 +50,18 @@ fn State.has_newer_link(self, own_id: LinkId, turbines: [Address], entry: EntryI
     )
 }
 
+// A link that ended since this entry was logged would have had these turbines interrogated on this
+// one, had it listed them by then. Its own session is the caller, so there's nobody to wake.
+fn State.request_missed_interrogations(
+  edit self,
+  own_id: LinkId,
+  added: [Address],
+  entry: EntryId,
+) {
+  missed = added.filter(turbine => @departure_since(turbine, entry) is not none)
+  @links.at_to_edit(own_id).ask_about(missed)
+}
+
 // Returns none unless one of the turbine's links has ended since this entry was logged.
 fn State.departure_since(self, turbine: Address, entry: EntryId) -> Departure? {
   departure = try @departures.get(turbine)
