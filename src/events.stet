@@ -4,11 +4,14 @@ import time
 import ./asdu { Asdu }
 
 const point_size = 3
-pub const max_point = 0xff_ffff
+const max_point = 0xff_ffff
 const time_size = 7
 
 // The standard calls this the information object address.
 pub type Point = Int where 0 <= it <= max_point
+
+// `max_point` is recorded in saved/ with Point, so even making it `pub` would change a saved type.
+pub const highest_point: Point = max_point
 
 // The types that are decoded. Those with a `timed_id` have a second form, which ends with a time.
 pub table Kind  | id: u8 | timed_id: u8? | size: Size {

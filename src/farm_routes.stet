@@ -48,7 +48,7 @@ pub data FarmPage is Json { as_of: EntryId, turbines: List<TurbineView>, next: A
 
 pub fn show_farm(_: SignedIn<Text>, request: http.Request, query: FarmQuery) -> FarmPage {
   points = parse_points(query.points) else fail error.bad_request(
-    "points must be up to {max_named_points} numbers from 0 to {events.max_point}, with commas"
+    "points must be up to {max_named_points} numbers from 0 to {events.highest_point}, with commas"
   )
 
   (as_of, logged, next) = database.read(request, state => {
