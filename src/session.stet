@@ -3,7 +3,7 @@ import error
 import net
 import tasks
 import server/listener { Connection }
-import ./asdu { Address }
+import ./asdu { Address, Asdu }
 import ./directory { Ending, Listing, Reason, TooManyTurbines }
 import ./event_log
 import ./farm
@@ -49,26 +49,23 @@ pub fn run(edit connection: Connection, settings: Settings) {
   listing = directory.add(peer, event_log.database.state().last_id)
   var link = Link(settings, Clock.monotonic())
   exchange_frames(edit connection, edit link, listing) catch e {
-    match e {
-      Fault(fault) => {
-        listing.end(Ending { reason: reason_for_fault(fault) })
-        Log.line("link to {peer} closed: {fault}")
-      }
-      TooManyTurbines(excess) => {
-        listing.end(Ending { reason: :too_many_turbines, unlisted: excess.unlisted })
-        Log.line("link to {peer} closed: it spoke for too many turbines")
-      }
-      error.Error(failure) => {
-        unlogged = link.incoming.unlogged.map(asdu => asdu.address())
-        listing.end(Ending { reason: :log_failed, unlogged })
-        Log.line("link to {peer} closed: can't write the log: {failure}")
-      }
-      listener.EndReason(reason) => {
-        listing.end(Ending { reason: reason_for_end(connection, reason) })
-        Log.line("link to {peer} closed: {reason}")
-        if reason is :aborted { fail reason }
-      }
+    (ending, why): (Ending, LogLine) = match e {
+      Fault(fault) => (Ending { reason: reason_for_fault(fault) }, "{fault}")
+      TooManyTurbines(excess) => (
+        Ending { reason: :too_many_turbines, unlisted: excess.unlisted },
+        "it spoke for too many turbines",
+      )
+      error.Error(failure) => (
+        Ending { reason: :log_failed, unlogged: addresses(link.incoming.unlogged) },
+        "can't write the log: {failure}",
+      )
+      listener.EndReason(reason) =>
+        (Ending { reason: reason_for_end(connection, reason) }, "{reason}")
     }
+
+    listing.end(ending)
+    Log.line("link to {peer} closed: {why}")
+    if e is listener.EndReason(:aborted) { fail listener.EndReason.aborted }  // It can't send.
   }
 
   // The turbine would otherwise send the events that were logged again, on its next link.
@@ -76,6 +73,8 @@ pub fn run(edit connection: Connection, settings: Settings) {
   as_cleanup(() => send_due_frames(edit connection, edit link))  // A shutdown cancels this task.
   connection.mark_idle()
 }
+
+fn addresses(asdus: [Asdu]) -> List<Address> { asdus.map(asdu => asdu.address()) }
 
 table reason_for_fault(fault: Fault) -> Reason {
   :start_overdue or :acknowledgment_overdue or :test_reply_overdue => :overdue
