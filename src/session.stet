@@ -5,7 +5,7 @@ import tasks
 import server/listener { Connection }
 import ./asdu { Address, Asdu }
 import ./directory { Ending, Listing, Reason, TooManyTurbines }
-import ./event_log
+import ./event_log { EntryId }
 import ./farm
 import ./frames { Frame }
 import ./link { Arrival, Fault, Link, Lookahead, Settings }
@@ -170,11 +170,11 @@ fn run_round(
   read_at = Clock.monotonic()
   arrival = note_read(connection, read_at, edit unread_since)
   receive_frames(edit connection, edit link, listing, arrival) catch Fault(fault) {
-    log_received(edit link, listing)  // The frames before the bad one were in order.
+    log_and_tell_directory(edit link, listing)  // The frames before the bad one were in order.
     fail fault
   }
 
-  log_received(edit link, listing)
+  log_and_tell_directory(edit link, listing)
   link.check_replies(read_at)
 }
 
@@ -315,7 +315,7 @@ fn receive_frames(
     if frame is :data(_, _, payload) { unlogged_events += payload.count() }
     if not link.incoming.is_full() and unlogged_events < event_log.events_per_change { continue }
 
-    log_received(edit link, listing)
+    log_and_tell_directory(edit link, listing)
     unlogged_events = 0
     do_what_is_due(edit connection, edit link, listing)
 
@@ -343,7 +343,23 @@ fn take_frame(edit connection: Connection) -> Frame? {
   }
 }
 
-fn log_received(edit link: Link, listing: Listing) {
+// Logs the ASDUs that are waiting, and then acts on them. Their turbines are listed, which has the
+// old links of any that reconnected tested, and those that restarted are interrogated.
+fn log_and_tell_directory(edit link: Link, listing: Listing) {
+  claim if succeeds { link.incoming.unlogged.is_empty() }
+  claim event_log.append.calls.size <= 1
+  claim if succeeds { event_log.append never failed }
+
+  if link.incoming.unlogged.is_empty() { return }
+  turbines = addresses(link.incoming.unlogged)
+  restarted = addresses(link.incoming.unlogged.filter(farm.is_restart))
+  last_entry = log_received(edit link, listing)
+  listing.add_turbines(turbines, last_entry)  // If this fails, the link's ending asks them all.
+  for turbine in restarted { _ = directory.request_interrogation(turbine) }
+}
+
+// Returns the last ASDU's entry.
+fn log_received(edit link: Link, listing: Listing) -> EntryId {
   // ASDUs count as logged only once the log has taken those very ones.
   claim before Link.mark_logged(marked) {
     any event_log.append(_, _, asdus) returned _ { asdus == marked.incoming.unlogged }
@@ -353,17 +369,9 @@ fn log_received(edit link: Link, listing: Listing) {
   claim event_log.append.calls.size <= 1
   claim if succeeds { event_log.append never failed }
 
-  if link.incoming.unlogged.is_empty() { return }
-  turbines = link.incoming.unlogged.map(asdu => asdu.address())
-  restarted = link.incoming.unlogged.filter(farm.is_restart).map(asdu => asdu.address())
   last_entry = event_log.append(listing.peer, listing.id, link.incoming.unlogged)
   link.mark_logged()
-  listing.add_turbines(turbines, last_entry)  // If this fails, the link's ending asks them all.
-  interrogate(restarted)
-}
-
-fn interrogate(turbines: [Address]) {
-  for turbine in turbines { _ = directory.request_interrogation(turbine) }
+  last_entry
 }
 
 fn send_due_frames(edit connection: Connection, edit link: Link) {
