@@ -1,4 +1,7 @@
 // Runs one turbine's connection. It joins the link's rules to the socket and the log.
+//
+// The claims here are rules that README.md relies on, apart from those that are marked as steps. A
+// step only tells a caller's proof what the function does, and can change with the code.
 import error
 import net
 import tasks
@@ -98,6 +101,7 @@ pub fn send_goodbye(_socket: net.Conn, _reason: listener.EndReason) {}
 fn exchange_frames(edit connection: Connection, edit link: Link, listing: Listing) {
   proved require link.incoming.unlogged.is_empty()
 
+  // A round that fails is the last.
   claim before run_round(_) { run_round never failed }
 
   var unread_since = Clock.monotonic()
@@ -115,7 +119,8 @@ spec fn has_checked_for_interruptions() -> Bool {
   listener.is_draining returned false and Listing.take_requests called
 }
 
-// Whether each write so far has succeeded, and been followed by a check for interruptions.
+// Whether each write so far has succeeded, and been followed by a check for interruptions. One that
+// fails may have been saved, so another try could log its ASDUs twice.
 spec fn is_ready_to_write() -> Bool {
   event_log.append never failed
     and after event_log.append returned _ { has_checked_for_interruptions() }
@@ -131,22 +136,15 @@ fn run_round(
 ) {
   proved require link.incoming.unlogged.is_empty()
 
-  claim if succeeds { link.incoming.unlogged.is_empty() }
-
   // A fault fails the round, and no frame is received or sent after it.
   claim if succeeds { not has_faulted() }
   claim before Link.receive(_) { not has_faulted() }
   claim before send_due_frames(_) { not has_faulted() }
 
-  // A write that fails may have been saved, so another try could log its ASDUs twice.
+  // A write that fails ends the round, and isn't tried again. However many writes a link has to
+  // make, it looks for a shutdown and requests before each one, including the first.
   claim if succeeds { event_log.append never failed }
-  claim before event_log.append(_) { event_log.append never failed }
-
-  // However many writes a link has to make, it looks for a shutdown and requests before each one.
-  claim before event_log.append(_) {
-    has_checked_for_interruptions()
-      and after event_log.append returned _ { has_checked_for_interruptions() }
-  }
+  claim before event_log.append(_) { has_checked_for_interruptions() and is_ready_to_write() }
 
   // It sends what's due before it waits, and wakes when the link asks to.
   claim before wait_for_work(_) { send_due_frames returned _ }
@@ -161,6 +159,9 @@ fn run_round(
       any Clock.monotonic returned now { not link.is_overdue(now) }
     }
   }
+
+  // Step: the next round can begin.
+  claim if succeeds { link.incoming.unlogged.is_empty() }
 
   do_what_is_due(edit connection, edit link, listing)
   wait_for_work(edit connection, listing, link.wake_time(), edit unread_since)
@@ -287,13 +288,6 @@ fn receive_frames(
 ) {
   proved require not link.incoming.is_full()
 
-  claim if succeeds { not link.incoming.is_full() }
-  claim if succeeds { not has_faulted() }
-  claim before Link.receive(_) { not has_faulted() }
-  claim before send_due_frames(_) { not has_faulted() }
-  claim before event_log.append(_) { is_ready_to_write() }
-  claim if succeeds or fails Fault(_) { is_ready_to_write() }
-
   // The link is given every frame, as it arrived.
   claim before Link.receive(_, frame) { last take_frame returned some(taken) and frame == taken }
   claim if succeeds { take_frame.calls.size == Link.receive.calls.size + 1 }
@@ -305,6 +299,15 @@ fn receive_frames(
       and last read_ahead_for_replies(_, _, read_at) returned _
       and given.latest == read_at
   }
+
+  // Steps: this loop keeps run_round's rules on faults and writes. They're repeated here because
+  // proving them from the loop itself takes minutes.
+  claim if succeeds { not link.incoming.is_full() }
+  claim if succeeds { not has_faulted() }
+  claim before Link.receive(_) { not has_faulted() }
+  claim before send_due_frames(_) { not has_faulted() }
+  claim before event_log.append(_) { is_ready_to_write() }
+  claim if succeeds or fails Fault(_) { is_ready_to_write() }
 
   var read_at = arrival.latest, unlogged_events = 0
   var deadline = read_ahead_for_replies(edit connection, link, read_at)
@@ -346,6 +349,7 @@ fn take_frame(edit connection: Connection) -> Frame? {
 // Logs the ASDUs that are waiting, and then acts on them. Their turbines are listed, which has the
 // old links of any that reconnected tested, and those that restarted are interrogated.
 fn log_and_tell_directory(edit link: Link, listing: Listing) {
+  // Steps: it makes at most one write, and only returns once everything is logged.
   claim if succeeds { link.incoming.unlogged.is_empty() }
   claim event_log.append.calls.size <= 1
   claim if succeeds { event_log.append never failed }
@@ -365,6 +369,7 @@ fn log_received(edit link: Link, listing: Listing) -> EntryId {
     any event_log.append(_, _, asdus) returned _ { asdus == marked.incoming.unlogged }
   }
 
+  // Steps, for the same in log_and_tell_directory.
   claim if succeeds { link.incoming.unlogged.is_empty() }
   claim event_log.append.calls.size <= 1
   claim if succeeds { event_log.append never failed }
@@ -382,9 +387,9 @@ fn send_due_frames(edit connection: Connection, edit link: Link) {
   }
 
   claim if succeeds { last Link.next_frame returned none }
-  claim if succeeds and old link.incoming.unlogged.is_empty() { not link.incoming.is_full() }
 
-  // A test that was requested is sent, unless one is already waiting for its reply.
+  // Steps: there's room for the next frame, and do_what_is_due's rule on a requested test is kept.
+  claim if succeeds and old link.incoming.unlogged.is_empty() { not link.incoming.is_full() }
   claim if succeeds and link.phase is not :closing and (old link).has_test_under_way() {
     link.awaits_test_reply()
   }
@@ -408,7 +413,7 @@ fn send_batch(edit connection: Connection, edit link: Link) -> Bool {
   claim if succeeds { Link.next_frame.calls.size == Connection.send.calls.size + 1 }
   claim if succeeds { result == (Connection.send called) }
 
-  // A test that was requested is sent, unless one is already waiting for its reply.
+  // Step: a test that was requested is sent, unless one is already waiting for its reply.
   claim if succeeds and link.phase is not :closing and (old link).has_test_under_way() {
     link.awaits_test_reply()
   }
