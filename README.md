@@ -1,15 +1,51 @@
 # Turbine event substation link
 
-A server that receives wind turbines' events over IEC 60870-5-104, and logs them on disk for operators. Turbines connect to it. It starts data transfer, asks for their current state, and acknowledges each event only once it's logged. A link closes if a reply is overdue or a frame is out of sequence, and the others carry on.
+This server runs at a wind farm's substation. Turbine controllers connect to it and report events, such as a shutdown or a power reading, in the power grid protocol IEC 60870-5-104. It logs each event on disk before it acknowledges it, and operators read the log and each turbine's current state over HTTP. A turbine's connection is called a link. A link closes if a reply is overdue or a frame is out of sequence, and the others carry on.
 
 ## Running it
+This example starts the server, plays one turbine, and reads its event back. Paste it into bash in the project's folder, either a block at a time or all at once. The lines that begin with `#` show what comes back on a new log, though your times will differ.
+
+Build the server, start it with a token for the operator ann, and wait until it answers.
 
     stet build
     export TOKEN=$(od -An -N16 -tx1 /dev/urandom | tr -d ' ')
     OPERATOR_TOKENS=ann:$TOKEN tmp/main --listen 127.0.0.1:2404 --http 127.0.0.1:8080 &
     SERVER=$!
+    api() { curl -s -w '\n' -H "Authorization: Bearer $TOKEN" "127.0.0.1:8080$1" "${@:2}"; }
+    api /turbines --retry 30 --retry-delay 1 --retry-connrefused
+    # turbines: 127.0.0.1:2404
+    # operators: 127.0.0.1:8080
+    # {"turbines":[]}
 
-OPERATOR_TOKENS is a comma-separated list of `name:token` pairs. The log is kept in the folder that `--data` names, or in ./data. Why each link closed goes to standard error.
+Now connect as turbine 7. The server asks to start data transfer, and the turbine confirms. The server then asks for its state, and the turbine reports 1500.5 at point 100. The last line waits 10 seconds for the acknowledgment, since the server holds it back in case more events follow.
+
+    receive() { head -c "$1" <&3 | od -An -tx1; }
+    exec 3<> /dev/tcp/127.0.0.1/2404
+    receive 6
+    # 68 04 07 00 00 00
+    printf '\x68\x04\x0b\0\0\0' >&3
+    receive 16
+    # 68 0e 00 00 00 00 64 01 06 00 ff ff 00 00 00 14
+    printf '\x68\x12\0\0\x02\0\x0d\x01\x03\0\x07\0\x64\0\0\0\x90\xbb\x44\0' >&3
+    receive 6
+    # 68 04 01 00 02 00
+
+As the operator, list the turbines, read the event and the turbine's state, and ask it to report again. Then hang up the turbine. Do this within 25 seconds, or the server will have closed its link for not answering a test.
+
+    api /turbines
+    # {"turbines":[{"turbine":7,"peer":"127.0.0.1"}]}
+    api '/events?turbine=7'
+    # {"entries":[{"id":1,"logged_at":"2027-01-06T09:30:15.250Z","peer":"127.0.0.1","turbine":7,"kind":"float","cause":"spontaneous","is_negative":false,"is_test":false,"events":[{"point":100,"value":1500.5,"flags":[]}],"asdu":"0d01030007006400000090bb4400"}],"next":1}
+    api /turbines/7/state
+    # {"as_of":1,"turbine":7,"is_connected":true,"last_logged_at":"2027-01-06T09:30:15.250Z","points":[{"point":100,"kind":"float","value":1500.5,"flags":[],"entry":1,"logged_at":"2027-01-06T09:30:15.250Z","is_stale":false}]}
+    api /turbines/7/interrogation -X POST
+    # {"after":1}
+    exec 3>&-
+
+The server keeps running until you stop it with `kill $SERVER`.
+
+## Options
+OPERATOR_TOKENS is a comma-separated list of `name:token` pairs. The log is kept in the folder that `--data` names, or in ./data. The server writes its own messages to standard error, including why each link closed.
 
 | Option | Default | What it sets |
 |-|-|-|
@@ -20,19 +56,6 @@ OPERATOR_TOKENS is a comma-separated list of `name:token` pairs. The log is kept
 | `--t3` | 20s | How long a link may be quiet before it's tested |
 
 t2 counts the time that the server is held up, which means waiting for the disk or for that turbine to read. If t2 runs out meanwhile, the event is acknowledged as soon as it's logged and the acknowledgment can be sent. The server can't tell just when an event arrived during a hold-up, so it may acknowledge that one early, by no more than the hold-up lasted. A pause of the whole process or machine is outside this rule, and can make an acknowledgment late. The store causes such a pause on a slow disk, since its upkeep makes a few syncs now and then that stop every link.
-
-To play turbine 7 in bash, confirm the start and report 1500.5 at point 100:
-
-    exec 3<> /dev/tcp/127.0.0.1/2404
-    printf '\x68\x04\x0b\0\0\0' >&3
-    printf '\x68\x12\0\0\0\0\x0d\x01\x03\0\x07\0\x64\0\0\0\x90\xbb\x44\0' >&3
-
-Then, within 15 seconds, since this turbine never acknowledges anything:
-
-    curl -s -H "Authorization: Bearer $TOKEN" localhost:8080/turbines
-    curl -s -H "Authorization: Bearer $TOKEN" -X POST localhost:8080/turbines/7/interrogation
-    curl -s -H "Authorization: Bearer $TOKEN" 'localhost:8080/events?turbine=7'
-    curl -s -H "Authorization: Bearer $TOKEN" localhost:8080/turbines/7/state
 
 ## For operators
 A turbine's number is its common address, from 1 to 65,534. The server learns it from what a link carries, so there's no list to keep, and a gateway can speak for several turbines.
@@ -45,13 +68,7 @@ A turbine's number is its common address, from 1 to 65,534. The server learns it
 | `GET /turbines/7/state?after=99&limit=100` | Shows turbine 7's last value for each of its points, in rising order. It's 404 until the log has an entry from it |
 | `GET /state?points=1,100&after=6&limit=100` | Shows every known turbine in the same way, in rising order, each with just the points that are named, up to 20 |
 
-An entry is one data frame's contents (an ASDU), with its events decoded and its exact bytes in hex:
-
-    {"id":1,"logged_at":"2027-01-06T09:30:15.250Z","peer":"127.0.0.1","turbine":7,
-     "kind":"float","cause":"spontaneous","is_negative":false,"is_test":false,
-     "events":[{"point":100,"value":1500.5,"flags":[]}],"asdu":"0d01030007006400000090bb4400"}
-
-A shutdown is usually a single or double point, and power a float or a scaled value. The turbine's own point list says which point means what.
+An entry is one data frame's contents, which the standard calls an ASDU. It's shown with its events decoded and its exact bytes in hex, as in the example above. A shutdown is usually a single or double point, and power a float or a scaled value. The turbine's own point list says which point means what.
 
 ### When a turbine reconnects
 A turbine has reconnected when its first entry on a link is logged while another open link has an entry from it in the log. Whichever link opened earlier is the old one, even if its entry came second. The server tests each old link at once, however long t3 is. A dead one closes as `overdue` within t1 and a second, unless the server is held up, and its values become stale. One that answers in time stays open, since it may be a gateway's, and the turbine is then listed on both.
@@ -62,11 +79,7 @@ A reading that the network held up can arrive on an old link after a newer one o
 **So a late value can look fresh until its link closes, and it stays until the turbine answers.**
 
 ### The farm's state
-    {"as_of":41,"turbine":7,"is_connected":true,"last_logged_at":"2027-01-06T09:30:15.250Z",
-     "points":[{"point":100,"kind":"float","value":1500.5,"flags":[],"entry":40,
-                "logged_at":"2027-01-06T09:30:14.000Z","is_stale":false}]}
-
-`/state` replies `{"as_of":41,"turbines":[…]}`. Each parameter is optional, and `limit` is from 1 to 1,000. A reply has `next` only if more remain, to pass as `after`.
+One turbine's state looks as it does in the example above, and `/state` replies `{"as_of":41,"turbines":[…]}`. Each parameter is optional, and `limit` is from 1 to 1,000. A reply has `next` only if more remain, to pass as `after`.
 
 - A reply is what the log says up to the entry `as_of`, so `/events?after=41` follows on from it. `last_logged_at` is that of the turbine's last entry of any sort.
 - A point has its last event in the log, whatever that event's kind, cause, flags or own time. Entries that are tests, are negative or can't be decoded don't count, and `interrogation` and `initialized` entries set no point.
@@ -137,11 +150,11 @@ Recent entries are in the journal, which is state.0 and state.1, and older ones 
 If standard error names a table file and a backup has a good one of the same name, try that before a restore, since it loses no entries. Stop the server, copy the file into data/store, and start it again.
 
 ## What's implemented
-- Data (I), acknowledgment (S) and control (U) frames, with STARTDT and with TESTFR in both directions.
-- Single and double points, step positions, bitstrings, normalized, scaled and float values, and counters, each with its quality flags and with or without a CP56Time2a time (types 1 to 15 odd, and 30 to 37).
-- End of initialization (70) and station interrogation (100).
+- The server handles data (I), acknowledgment (S) and control (U) frames, with STARTDT and with TESTFR in both directions.
+- It decodes single and double points, step positions, bitstrings, normalized, scaled and float values, and counters, each with its quality flags and with or without a CP56Time2a time (types 1 to 15 odd, and 30 to 37).
+- It also decodes end of initialization (70) and station interrogation (100).
 
-**Left out:** STOPDT, commands and set points, clock synchronization, counter and group interrogation, file transfer and redundancy groups. Other types of ASDU, such as protection events, are logged and acknowledged but not decoded. There's no TLS or IEC 62351, so anyone who can reach the turbines' port can pose as any turbine. Keep both ports on a trusted network.
+**It leaves out** STOPDT, commands and set points, clock synchronization, counter and group interrogation, file transfer and redundancy groups. Other types of ASDU, such as protection events, are logged and acknowledged but not decoded. There's no TLS or IEC 62351, so anyone who can reach the turbines' port can pose as any turbine. Keep both ports on a trusted network.
 
 ## What's proved, and what's only tested
 These are proved for every window size and count of frames, and so across wraparound. They all take the word of Stet's own libraries, such as its store and its listener. Two things that many of them rely on are only tested:

@@ -10,18 +10,7 @@ from contextlib import chdir, contextmanager, suppress
 from pathlib import Path
 
 from harness import HTTP_PORT, TOKEN, TURBINE_PORT, Link, Operator, most_points, reading, run
-
-README = (Path(__file__).resolve().parent.parent / "README.md").read_text()
-
-
-def section(title):
-    _, found, rest = README.partition(f"# {title}\n")
-    assert found, f"README.md has no section {title!r}"
-    return rest.split("\n#")[0]
-
-
-def commands(text):
-    return [line.strip() for line in text.splitlines() if line.startswith("    ")]
+from readme import commands, make_project, section, with_own_ports
 
 
 class Shell:
@@ -33,13 +22,13 @@ class Shell:
             stdin=subprocess.PIPE, stdout=subprocess.PIPE, stderr=open("errors.log", "a"))
 
     def status(self, command):
-        command = command.replace(":2404", f":{TURBINE_PORT}").replace(":8080", f":{HTTP_PORT}")
-        print(f"{command}\necho status $?", file=self.bash.stdin, flush=True)
+        print(f"{with_own_ports(command)}\necho status $?", file=self.bash.stdin, flush=True)
         return next(int(line[7:]) for line in self.bash.stdout if line.startswith("status "))
 
     def start(self):
-        for command in commands(section("Running it").split("\n\n")[0])[2:]:
-            assert self.status(command) == 0, command
+        for command in commands(section("Running it")):
+            if command.startswith(("OPERATOR_TOKENS=", "SERVER=")):
+                assert self.status(command) == 0, command
         return self.is_serving()
 
     def follow(self, title):
@@ -65,8 +54,7 @@ class Shell:
 
 @contextmanager
 def shell_in(folder):
-    os.makedirs(f"{folder}/tmp")
-    os.symlink(os.environ["PROGRAM"], f"{folder}/tmp/main")
+    make_project(folder)
     with chdir(folder):
         shell = Shell()
         try:
