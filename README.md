@@ -157,57 +157,24 @@ If standard error names a table file and a backup has a good one of the same nam
 **It leaves out** STOPDT, commands and set points, clock synchronization, counter and group interrogation, file transfer and redundancy groups. Other types of ASDU, such as protection events, are logged and acknowledged but not decoded. There's no TLS or IEC 62351, so anyone who can reach the turbines' port can pose as any turbine. Keep both ports on a trusted network.
 
 ## What's proved, and what's only tested
-These are proved for every window size and count of frames, and so across wraparound. They all take the word of Stet's own libraries, such as its store and its listener. Two things that many of them rely on are only tested:
-- How bytes are read: that frames are the standard's, which ones are malformed, and an entry's turbine, flags and events.
-- Real time: that a silent link really closes on time, and that an acknowledgment really leaves within t2. The proofs go by what a link is told of the time and of waiting input, and a slow disk can make it late.
+The proofs cover every window size and any number of frames, so they hold when sequence numbers wrap around. They trust Stet's own libraries, such as its store. They also rely on two things that are only tested: that the server reads bytes as the standard means them, and that it keeps up with real time, which a slow disk can prevent.
 
-**The log**
-- No event is acknowledged until its write to the log has succeeded. That the store then keeps it through a crash, a power failure or a disk fault is only tested.
-- A write adds just its own entries to the end of the log, each once and in order.
-- A write that fails ends its link, and isn't tried again while the link is open. It isn't proved that the closing makes no second try, which could log an event twice.
-- No entry is ever altered or removed. That's also checked on every write.
+**An event is logged before it's acknowledged.** This is proved. So is that each write adds just its own entries, in order, and that no entry is ever changed or removed. A write that fails is proved to end its link, but the proof doesn't rule out a second try during the closing, which could log an event twice. That the log survives a crash, a power failure or a disk fault is only tested.
 
-**The farm's state**
-- The write that logs entries also brings the farm's state up to the last of them. That none is skipped is checked on every call.
-- An entry changes nothing of another turbine's, and one that's a test or is negative changes no point. It makes its turbine known and sets its `last_logged_at`, unless its address is 0 or 65,535.
-- When an entry's events are stored, each of their points gets the last one, and every other point keeps what it had. Which entries have events to store, and which mean a restart, is only tested.
-- A value is fresh exactly when the link that carried it is open, and no restart of its turbine was logged after it. A closing link is marked as ended before it waits to send its last acknowledgment. That a reply looks up the right links and restart is only tested.
+**The server keeps to both windows.** This is proved. So is that a numbered frame is accepted exactly when data transfer has started and its numbers are in sequence, and that a refused frame's events are neither logged nor acknowledged.
 
-**Windows and sequence numbers**
-- The data frames that are sent and not acknowledged never exceed the send window, and an acknowledgment frees just the frames that it means.
-- The data frames that are taken in and not acknowledged never exceed the receive window. Any others that a turbine sends wait their turn.
-- A numbered frame is accepted exactly when data transfer has started and its numbers are in sequence. A refused frame's events are neither logged nor acknowledged.
-- A frame that the server writes reads back as the same frame.
+**A late or broken link closes, and the others carry on.** It's proved that a reply is overdue exactly when t1 has passed without it, whatever else the turbine sends. It's also proved that once the server finds an overdue reply or a bad frame, it takes no more frames from that link and sends only an acknowledgment. The rest is only tested: that the connection then closes on time, that it closes if the turbine stalls or stops reading, that no other link closes, and that a turbine which answers in time keeps its link. A reply that's queued behind more than the socket holds can be missed.
 
-**Timers and closing.** A link works in rounds: it sends what's due, waits for input, and handles what has arrived.
-- A reply is overdue exactly when a data frame, a test or the start has gone t1 without it. No other frame counts as that reply.
-- However much a turbine sends, its link only gets another round if it finds no reply overdue.
-- Once a link finds a malformed frame, a refused one or an overdue reply, it takes in no more frames, and sends nothing but an acknowledgment. That its socket then closes is only tested.
-- In each round, an open link sends a test if it has been quiet for t3, has no test unanswered and has no input waiting. It sends no other test unless it's asked for one.
-- In each round, a link acknowledges the events that have waited t2, once all of its events are logged. Events that are read together start t2 together, however many writes they take.
-- After waiting for its turbine to read, a link sends whatever came due meanwhile.
-- However long a link's backlog is, it looks for a shutdown and for requests to interrogate or test before each write to the log.
-- A round's wait for input is set to end by the next deadline of t1, t2 or t3, or after a millisecond if that's later. A link also reads ahead to look for a reply that seems overdue. That it never waits for input there is only tested.
+**Events are acknowledged within t2, and a quiet link is tested after t3.** It's proved that the server sends what has come due before it waits for more input, and sets that wait to end by the next deadline, to within a millisecond. That t2 counts from an event's arrival during a hold-up, and that a hold-up never makes a test early, is only tested.
 
-**Reconnecting**
-- When a link lists new turbines, the search for old links picks exactly the earlier links that list one of them. It also picks that link itself if a later one that's open lists one of them, or if the record of closed links says that a later one may have been open at its entry. It asks each for a test and changes no link in any other way. That it's run for each first entry and no other, that the record is right, and that the request reaches the old link, is only tested.
-- An open link that picks up the request has a test out before it next waits for input, either a new one or an earlier one that's unanswered. That a new test follows an earlier one's reply is only tested, and so is the bound of t1 and a second.
-- When a link is marked as ended, each other link is asked to interrogate exactly the turbines that the two share. That every closing marks it, that the request is then sent, and that a link which hadn't yet listed the turbine is asked too, is only tested.
-- A link picks up no request once it has seen that a shutdown has begun, and it looks each time.
+**The farm's state is what the log says.** It's proved that the write which logs entries also updates the state, that an entry changes no other turbine, and that a test or a negative entry changes no point. When an entry's events are stored, each of their points is proved to get the last one. Which entries have events to store, and that a reply matches the log up to `as_of`, is only tested, against a plain model and through crashes and races.
 
-The rest is only tested:
-- That t2 counts from an event's arrival, even during a hold-up, and that an acknowledgment is early by no more than the hold-up.
-- That a hold-up never makes a test early.
-- That a turbine which answers in time keeps its link. The check is proved, but finding a reply that's queued behind other frames isn't, and one behind more than the socket holds can be missed.
-- That a link whose reply is overdue closes partway through a backlog, without finishing its round.
-- That a bad link closes no other.
-- That a reconnection drops just the dead old links, which a plain model checks, and that the old link goes and the new one stays open however their entries race.
-- That a link starts data transfer, answers a turbine's tests, sends its interrogations, and acknowledges what it has logged before it closes.
-- That a link closes if its turbine stops reading or stalls partway through a frame, and that its waiting interrogations are dropped when it closes.
-- That a reply about the farm's state is what the log says up to `as_of`, through crashes and races, and on an older log. A plain model checks both routes.
-- Why a link is said to have closed, that a restarted turbine is interrogated, and that millions of points neither use up the memory nor cost another turbine its link. That replies and starts stay fast as the log grows was only measured by hand.
-- That the first start on an older log reports its progress at least every 5 s, and that no other start does.
-- The steps for backing up and restoring, which a script runs from this page, and what each kind of damage says. That a damaged table file later stops all logging, and that copying that one file mends it, was only tried by hand.
-- That the options reach the links, shutting down, and the operators' routes.
+**A value is stale once its link has closed or its turbine has restarted.** This is proved, given which links are open and when the turbine last restarted. Finding those out, the reason that's shown for a closing, and interrogating a restarted turbine are only tested.
+
+**When a turbine reconnects, its dead link goes.** It's proved that the search for old links asks for a test on every earlier link that lists the turbine, and itself closes none. That every reconnection starts this search, however its entries race, and that the dead link is gone within t1 and a second while the new one stays, is only tested.
+
+**When a link closes, its turbines are asked again on their other links.** It's proved that the server picks exactly the turbines that each other link shares with it. That every closing does this, that the request is sent, and that it reaches a link whose turbine isn't listed yet, is only tested.
+
+Everything else is at most tested, including the options, the operators' routes, shutting down, memory use with millions of points, and the first start on an older log. Scripts run this page's example and its steps for a backup and a restore. Three things were only tried by hand: that replies and starts stay fast as the log grows, that a damaged table file later stops all logging, and that copying that one file mends it.
 
 The tests' turbines were written from the same knowledge of the standard as the server, and it hasn't met a real controller.
