@@ -165,7 +165,7 @@ The proofs cover every window size and any number of frames, so they hold when s
 
 **A late or broken link closes, and the others carry on.** It's proved that a reply is overdue exactly when t1 has passed without it, whatever else the turbine sends. It's also proved that once the server finds an overdue reply or a bad frame, it takes no more frames from that link and sends only an acknowledgment. The rest is only tested: that the connection then closes on time, that it closes if the turbine stalls or stops reading, that no other link closes, and that a turbine which answers in time keeps its link. A reply that's queued behind more than the socket holds can be missed.
 
-**Events are acknowledged within t2, and a quiet link is tested after t3.** It's proved that the server sends what has come due before it waits for more input, and sets that wait to end by the next deadline, to within a millisecond. That t2 counts from an event's arrival during a hold-up, and that a hold-up never makes a test early, is only tested.
+**Events are acknowledged within t2, and a quiet link is tested after t3.** It's proved that the server sends an acknowledgment or a test that has come due before it waits for more input, and sets that wait to end by the next deadline, to within a millisecond. That t2 counts from an event's arrival during a hold-up, and that a hold-up never makes a test early, is only tested.
 
 **The farm's state is what the log says.** It's proved that the write which logs entries also updates the state, that an entry changes no other turbine, and that a test or a negative entry changes no point. When an entry's events are stored, each of their points is proved to get the last one. Which entries have events to store, and that a reply matches the log up to `as_of`, is only tested, against a plain model and through crashes and races.
 

@@ -1,7 +1,7 @@
 // Runs one turbine's connection. It joins the link's rules to the socket and the log.
 //
-// The claims here are rules that README.md relies on, apart from those that are marked as steps. A
-// step only tells a caller's proof what the function does, and can change with the code.
+// The claims here are rules that the server has to keep, apart from those that are marked as steps.
+// A step only tells a caller's proof what the function does, and can change with the code.
 import error
 import net
 import tasks
