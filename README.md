@@ -30,7 +30,7 @@ Now connect as turbine 7. The server asks to start data transfer, and the turbin
     receive 6
     # 68 04 01 00 02 00
 
-As the operator, list the turbines, read the event and the turbine's state, and ask it to report again. Then hang up the turbine. Do this within 25 seconds, or the server will have closed its link for not answering a test.
+As the operator, list the turbines, read the event and the turbine's state, and ask it to report again. The turbine receives that request, and hangs up. Do this within 25 seconds, or the server will have closed its link for not answering a test.
 
     api /turbines
     # {"turbines":[{"turbine":7,"peer":"127.0.0.1"}]}
@@ -40,6 +40,8 @@ As the operator, list the turbines, read the event and the turbine's state, and 
     # {"as_of":1,"turbine":7,"is_connected":true,"last_logged_at":"2027-01-06T09:30:15.250Z","points":[{"point":100,"kind":"float","value":1500.5,"flags":[],"entry":1,"logged_at":"2027-01-06T09:30:15.250Z","is_stale":false}]}
     api /turbines/7/interrogation -X POST
     # {"after":1}
+    receive 16
+    # 68 0e 02 00 02 00 64 01 06 00 07 00 00 00 00 14
     exec 3>&-
 
 The server keeps running until you stop it with `kill $SERVER`.
