@@ -28,7 +28,12 @@ def a_reply_behind_a_burst_counts():
         link.acknowledge()
         time.sleep(3.5)
         process.send_signal(signal.SIGCONT)
-        assert link.read() == acknowledgment(200)
+
+        # t2 has run out too. The server knows that if it was stopped before it began to wait for
+        # input, and then acknowledges each read's events as soon as they're logged.
+        count = 0
+        while count < 200:
+            count = [acknowledgment(i) for i in range(201)].index(link.read(), count + 1)
         link.expect_nothing_but_a_test_reply()
         assert Operator().logged(1) == burst
 
